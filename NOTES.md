@@ -1,0 +1,15 @@
+# Notes
+
+## Open questions
+- **What about a reader who was sent fewer issues than a package has placements?** They have too few distinct issues to draw from. Stopping at their last one would count the rest as ignored, and dropping them would shrink the audience. So the placements that they'd notice use up all their issues, and then start again on the same ones. That keeps their own open rate, but trusts a short record: someone who opened their only issue is taken to open every one. The report says how many readers this affects.
+- **Is a reader who hasn't been sent any issue part of the audience?** Nothing is known of them, and putting them at zero would count them as ignoring issues. They're left out, and the report says how many.
+- **What is a sponsor's goal?** It's taken to be a number of readers, or a share of the audience, who are expected to see the sponsor at least some number of times. It's met on average, and isn't a guarantee for one campaign.
+- **What are the "odds"?** They're taken to be the chance that a reader picked at random sees the sponsor so many times. The odds of a whole campaign's total, such as "90% sure to reach 500", aren't worked out.
+
+## Rules that must always hold
+1. A reader counts once toward reach, however many placements they see.
+2. Expected readers at all frequencies, including zero, add up exactly to the audience, on the page as well as inside the program.
+3. Issues sent before someone subscribed are never counted as ones they ignored.
+4. The figures are exact for a random choice of distinct past issues, and rounding never promises a sponsor more reach than that.
+5. The package that's recommended meets the goal, and no cheaper one does. If any package meets it, one is recommended.
+6. Adding a placement to a package never lowers its reach.
