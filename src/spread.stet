@@ -1,0 +1,164 @@
+// How some readers are expected to be spread over frequencies: how many see the sponsor no times,
+// once, twice and so on.
+import big { Integer }
+import ./fraction { Fraction }
+
+// `parts[f] / scale` readers are expected at frequency f.
+pub type Spread {
+  pub readonly readers: Int,
+  pub readonly parts: List<Integer>,
+  pub readonly scale: Integer,
+}
+  claim @readers >= 0 and @scale.value() > 0 and none_negative(@parts)
+  // Expected readers at all frequencies add up exactly to the readers that there are.
+  claim total(@parts) == @readers * @scale.value()
+
+pub spec fn total(parts: [Integer]) -> Int { parts.sum(part => part.value()) }
+
+pub spec fn none_negative(parts: [Integer]) -> Bool {
+  every part in parts { part.value() >= 0 }
+}
+
+// Nobody is at a frequency outside the list.
+pub spec fn value_at(parts: [Integer], frequency: Int) -> Int {
+  if 0 <= frequency < parts.size { parts[frequency].value() } else { 0 }
+}
+
+// Readers who haven't seen the sponsor yet.
+pub fn Spread.unreached(readers: Int) -> Spread {
+  require readers >= 0
+  claim result.readers == readers and result.parts.size == 1
+
+  Spread { readers, parts: [Integer.from_int(readers)], scale: Integer.from_int(1) }
+}
+
+// Returns the spread after one more placement, which a reader who is at frequency f sees with the
+// chance `sees[f] / out_of`. Each reader either stays or moves up by one, so none is counted twice.
+pub fn Spread.after_placement(self, sees: [Int], out_of: Int) -> Spread {
+  proved require out_of > 0 and sees.size == @parts.size
+  proved require every f in 0..sees.size { @parts[f].value() == 0 or 0 <= sees[f] <= out_of }
+  claim result.readers == @readers and result.parts.size == @parts.size + 1
+  claim result.scale.value() == @scale.value() * out_of
+  claim every f in 0..=@parts.size {
+    result.parts[f].value() == staying(@parts, sees, out_of, f) + rising(@parts, sees, f - 1)
+  }
+
+  var parts = List<Integer>(), risen = Integer.from_int(0)
+  for frequency, part in @parts {
+    invariant parts.size == frequency and none_negative(parts)
+    invariant risen.value() == rising(@parts, sees, frequency - 1) and risen.value() >= 0
+    invariant total(parts) + risen.value() == total(@parts[..frequency]) * out_of
+    invariant every f in 0..frequency {
+      parts[f].value() == staying(@parts, sees, out_of, f) + rising(@parts, sees, f - 1)
+    }
+
+    parts.push(part.mul_int(out_of - sees[frequency]).add(risen))
+    risen = part.mul_int(sees[frequency])
+  }
+
+  parts.push(risen)
+  Spread { readers: @readers, parts, scale: @scale.mul_int(out_of) }
+}
+
+pub spec fn staying(parts: [Integer], sees: [Int], out_of: Int, frequency: Int) -> Int {
+  value_at(parts, frequency) * (out_of - (sees.get(frequency) else 0))
+}
+
+pub spec fn rising(parts: [Integer], sees: [Int], frequency: Int) -> Int {
+  value_at(parts, frequency) * (sees.get(frequency) else 0)
+}
+
+// Returns the spread of two separate sets of readers, taken together.
+pub fn Spread.plus(self, other: Spread) -> Spread {
+  claim result.readers == @readers + other.readers
+  claim result.parts.size == max(@parts.size, other.parts.size)
+
+  factors = factors_to_common_scale(@scale, other.scale)
+  Spread {
+    readers: @readers + other.readers,
+    parts: weighted_sum(@parts, factors.0, other.parts, factors.1),
+    scale: @scale.mul(factors.0),
+  }
+}
+
+// Returns the spread that's expected if `outcomes[i]` happens as often as the one reader of `odds`
+// is at frequency i.
+pub fn Spread.average(outcomes: [Spread], odds: Spread, readers: Int) -> Spread {
+  proved require odds.readers == 1 and outcomes.size == odds.parts.size and readers >= 0
+  proved require every i, outcome in outcomes {
+    outcome.readers == readers and outcome.parts.size == i + 1
+  }
+
+  claim result.readers == readers and result.parts.size == outcomes.size
+
+  var parts = List<Integer>(), scale = Integer.from_int(1)
+  for index, outcome in outcomes {
+    invariant parts.size == index and none_negative(parts) and scale.value() > 0
+    invariant total(parts) == total(odds.parts[..index]) * readers * scale.value()
+
+    factors = factors_to_common_scale(scale, outcome.scale)
+    parts = weighted_sum(parts, factors.0, outcome.parts, factors.1.mul(odds.parts[index]))
+    scale = scale.mul(factors.0)
+  }
+
+  Spread { readers, parts, scale: scale.mul(odds.scale) }
+}
+
+// Returns the smallest factors that make two scales equal.
+fn factors_to_common_scale(a: Integer, b: Integer) -> (Integer, Integer) {
+  proved require a.value() > 0 and b.value() > 0
+  claim result.0.value() > 0 and result.1.value() > 0
+  claim a.value() * result.0.value() == b.value() * result.1.value()
+
+  ratio = Fraction { numerator: a, denominator: b }.in_lowest_terms()
+  (ratio.denominator, ratio.numerator)
+}
+
+fn weighted_sum(a: [Integer], a_weight: Integer, b: [Integer], b_weight: Integer) -> List<Integer> {
+  proved require none_negative(a) and none_negative(b)
+  proved require a_weight.value() >= 0 and b_weight.value() >= 0
+  claim result.size == max(a.size, b.size) and none_negative(result)
+  claim total(result) == total(a) * a_weight.value() + total(b) * b_weight.value()
+
+  var sums = List<Integer>()
+  for index in 0..max(a.size, b.size) {
+    invariant sums.size == index and none_negative(sums)
+    invariant total(sums)
+      == total(a[..min(index, a.size)]) * a_weight.value()
+        + total(b[..min(index, b.size)]) * b_weight.value()
+
+    var sum = if index < a.size { a[index].mul(a_weight) } else { Integer.from_int(0) }
+    if index < b.size { sum = sum.add(b[index].mul(b_weight)) }
+    sums.push(sum)
+  }
+
+  sums
+}
+
+// Returns how many readers are expected to see the sponsor this many times.
+pub fn Spread.exactly(self, times: Size) -> Fraction {
+  require times < @parts.size
+  claim result.numerator == @parts[times] and result.denominator == @scale
+
+  Fraction { numerator: @parts[times], denominator: @scale }
+}
+
+// Returns how many readers are expected to see the sponsor this many times or more. Reach is
+// `at_least(1)`.
+pub fn Spread.at_least(self, times: Size) -> Fraction {
+  claim result.numerator.value() == total(@parts[min(times, @parts.size)..])
+  claim result.denominator == @scale
+
+  // However many placements there are, no more readers are reached than exist.
+  claim result.numerator.value() <= @readers * result.denominator.value()
+
+  often = @parts[min(times, @parts.size)..]
+  var sum = Integer.from_int(0)
+  for index, part in often {
+    invariant sum.value() == total(often[..index]) and sum.value() >= 0
+
+    sum = sum.add(part)
+  }
+
+  Fraction { numerator: sum, denominator: @scale }
+}
