@@ -4,11 +4,8 @@
 // reader would notice if they opened every issue, and how many they open of that many issues drawn
 // at random. The second depends only on the history, so all the packages share it.
 import ./history { Habit, History }
+import ./percent { Percent, certain }
 import ./spread { Spread }
-
-pub type Percent = Decimal(16) where 0 <= it <= 100
-
-pub const certain: Percent = 100
 
 // `opens[n]` spreads the audience over how many they open of n issues drawn at random.
 pub type Forecaster { pub readonly audience: Int, pub readonly opens: List<Spread> }

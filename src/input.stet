@@ -2,6 +2,8 @@
 import csv
 import unicode
 import ./history { History, Mark }
+import ./packages { Package, parse_price }
+import ./percent { Percent, parse_percent }
 
 pub data Mistake { line: Int?, message: Text }
 
@@ -78,4 +80,67 @@ fn read_issue_names(edit reader: csv.Reader) -> List<Text> {
 fn parse_mark(cell: Str) -> Mark? {
   symbol = cell.trim()
   Mark.all.first_where(mark => mark.symbol == symbol)
+}
+
+// The file has a row for each package. `issues` is how many the history has.
+pub fn read_packages(text: Str, issues: Size) -> List<Package> {
+  claim if succeeds {
+    result.size > 0 and every package in result { 1 <= package.chances.size <= issues }
+  }
+
+  var reader = csv.reader(text, ',')
+  header = read_header(edit reader)
+  if header.map(name => name.lower_ascii()) != ["package", "price", "placements"] {
+    fail mistake(reader, "the header should be 'package,price,placements'")
+  }
+
+  var packages = List<Package>(), names = Set<Text>()
+  while next_row(edit reader) {
+    check_width(reader, header.size)
+    name = unicode.trim(reader.row[0])
+    if name.is_empty() { fail mistake(reader, "the package has no name") }
+    if not names.add(unicode.name_key(name)) {
+      fail mistake(reader, "package '{name}' is listed twice")
+    }
+
+    price = parse_price(reader.row[1].trim())
+      else fail mistake(reader, "'{reader.row[1]}' isn't a price such as 1200 or 99.50")
+    packages.push(Package { name, price, chances: read_chances(reader, issues) })
+  }
+
+  if packages.is_empty() {
+    fail Mistake { line: none, message: "there are no packages" }
+  }
+
+  packages
+}
+
+// Reads a cell such as "60% 3x35%", which has four placements.
+fn read_chances(reader: csv.Reader, issues: Size) -> List<Percent> {
+  claim if succeeds { 1 <= result.size <= issues }
+
+  var chances = List<Percent>()
+  for word in reader.row[2].words() {
+    (count, chance) = parse_placements(word)
+      else fail mistake(reader, "'{word}' isn't a chance from 0% to 100%, such as 60% or 3x35%")
+    if count > issues - chances.size {
+      available = issues.with_noun("issue", "issues")
+      fail mistake(
+        reader,
+        "each placement needs its own issue, and the history has only {available}",
+      )
+    }
+
+    chances.grow_by(count, chance)
+  }
+
+  if chances.is_empty() { fail mistake(reader, "the package has no placements") }
+  chances
+}
+
+fn parse_placements(word: Str) -> (Int, Percent)? {
+  (before, some(after)) = word.cut('x') else return (1, try parse_percent(word))
+  count = try before.to_int()
+  if count < 1 { return none }
+  (count, try parse_percent(after))
 }

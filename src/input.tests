@@ -33,3 +33,45 @@ test "a blank is never taken for an ignored issue" {
   expect history_mistake("reader,x,y\na,{cell},1\n")
     == "2: issue 'x' has '{cell}': write 1 (opened), 0 (not opened) or - (not sent)"
 }
+
+fn package_mistake(rows: Str) -> Text {
+  _ = read_packages("package,price,placements\n{rows}", 4) catch e {
+    return "{e.line else 0}: {e.message}"
+  }
+
+  "accepted"
+}
+
+test "packages are read, with their repeated placements written out" {
+  text = "Package,Price,Placements\nMonth , 99.5,60%  3x12.5%\nFree,0,0% 100%\n"
+  expect read_packages(text, 4) == [
+    Package { name: "Month", price: 99.50, chances: [60, 12.5, 12.5, 12.5] },
+    Package { name: "Free", price: 0, chances: [0, 100] },
+  ]
+}
+
+test "each mistake in the packages is refused, with its line" {
+  expect read_packages("name,cost\n", 4) fails Mistake { line: some(1), .. }
+  expect package_mistake("") == "0: there are no packages"
+  expect package_mistake(",1,5%") == "2: the package has no name"
+  expect package_mistake("A,1,5%\na,2,6%") == "3: package 'a' is listed twice"
+  expect package_mistake("A,1,") == "2: the package has no placements"
+  expect package_mistake("A,1,5%,5%") == "2: expected 3 cells, as in the header, but found 4"
+}
+
+test "a price that isn't whole cents is refused" {
+  price = each("", "-1", "$5", "1.005", "99999999999999999999")
+  expect package_mistake("A,{price},5%") == "2: '{price}' isn't a price such as 1200 or 99.50"
+}
+
+test "a chance that's unclear or out of range is refused" {
+  word = each("0.6", "100.1%", "-1%", "%", "0x5%", "x5%", "2x", "2x2x5%")
+  expect package_mistake("A,1,{word}")
+    == "2: '{word}' isn't a chance from 0% to 100%, such as 60% or 3x35%"
+}
+
+test "a package can't have more placements than there are issues" {
+  placements = each("5x5%", "4x5% 5%", "5% 9223372036854775807x5%")
+  expect package_mistake("A,1,{placements}")
+    == "2: each placement needs its own issue, and the history has only 4 issues"
+}
