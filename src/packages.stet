@@ -1,5 +1,8 @@
 // The packages of placements that a sponsor can buy.
+import ./forecast { Forecaster }
+import ./history { History }
 import ./percent { Percent }
+import ./spread { Spread }
 
 pub type Money = Decimal(2)
 pub type Price = Money where it >= 0
@@ -8,3 +11,17 @@ pub fn parse_price(text: Str) -> Price? { Price.of(try Money.read(text)) }
 
 // Each placement is in a different issue, and has its own chance of being noticed.
 pub data Package { name: Text, price: Price, chances: List<Percent> }
+
+// A package, and how often the audience is expected to see it.
+pub data Offer { package: Package, exposures: Spread }
+
+pub fn forecast_offers(history: History, packages: [Package]) -> List<Offer> {
+  claim result.size == packages.size
+  claim every i, offer in result {
+    offer.package == packages[i] and offer.exposures.readers == history.audience
+  }
+
+  longest = packages.map(package => package.chances.size).max() else return []
+  forecaster = Forecaster(history, longest)
+  packages.map(package => Offer { package, exposures: forecaster.exposures(package.chances) })
+}

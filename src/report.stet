@@ -1,0 +1,59 @@
+// Lays out what the command prints.
+import decimal
+import printf
+import unicode
+import ./history { History }
+import ./packages { Offer }
+import ./rounding { round_shares }
+import ./spread { Spread }
+
+pub fn report(history: History, offers: [Offer]) -> Text {
+  var sections: List<Text> = [audience_section(history)]
+  for offer in offers { sections.push(offer_section(history, offer)) }
+  sections.join("\n")
+}
+
+fn audience_section(history: History) -> Text {
+  issues = history.issues.with_noun("issue", "issues")
+  var text = "Audience: {count_readers(history.audience)}, from a history of {issues}\n"
+  if history.left_out > 0 {
+    text += "Left out: {count_readers(history.left_out)} with no issues sent yet\n"
+  }
+
+  text
+}
+
+fn offer_section(history: History, offer: Offer) -> Text {
+  size = offer.package.chances.size
+  placements = size.with_noun("placement", "placements")
+  var text = "{name_of(offer)}: {placements} for {price_of(offer)}\n"
+  header: List<Text> = ["Times seen", "Readers", "Odds", "At least this often", "Odds"]
+  text += unicode.format_table([header] + rounded_rows(offer.exposures), [:right; 5])
+
+  newcomers = history.sent_fewer_than(size)
+  if newcomers > 0 {
+    text += "Issues were reused for {count_readers(newcomers)} sent fewer than {size}.\n"
+  }
+
+  text
+}
+
+fn rounded_rows(exposures: Spread) -> List<List<Text>> {
+  readers = round_shares(exposures, exposures.readers * 100)
+  odds = round_shares(exposures, 100 * 100)
+  List.filled_by(readers.size, times => [
+    "{times}",
+    hundredths(readers[times].exactly),
+    "{hundredths(odds[times].exactly)}%",
+    hundredths(readers[times].at_least),
+    "{hundredths(odds[times].at_least)}%",
+  ])
+}
+
+fn hundredths(count: Int) -> Text { decimal.text(count, 2).with_commas() }
+
+fn count_readers(count: Int) -> Text { count.with_noun("reader", "readers") }
+
+fn name_of(offer: Offer) -> Text { printf.replace_control_chars(offer.package.name) }
+
+fn price_of(offer: Offer) -> Text { offer.package.price.text().with_commas() }
