@@ -1,4 +1,3 @@
-import big { Integer }
 import ./fraction { Fraction }
 import ./history { Mark }
 
@@ -134,9 +133,5 @@ test "sightings average the open rate times the chances, in numbers too large fo
   _ = history.add_reader("a", marks)
   chance: Percent = 37.1
   spread = Forecaster(history, 40).exposures(List.filled(40, chance))
-
-  var sightings = Integer.from_int(0)
-  for times, part in spread.parts { sightings = sightings.add(part.mul_int(times)) }
-  expect Fraction { numerator: sightings, denominator: spread.scale }.text()
-    == Fraction(opened * 40 * 371, sent * 1000).text()
+  expect spread.sightings().text() == Fraction(opened * 40 * 371, sent * 1000).text()
 }

@@ -47,6 +47,16 @@ pub fn Fraction.text(self) -> Text {
   "{lowest.numerator}/{lowest.denominator}"
 }
 
+// Returns text such as "1,234.50".
+pub fn Fraction.to_two_places(self, rounding: Round) -> Text {
+  hundredths = @numerator.mul_int(100).div_rounded(@denominator, rounding)
+    else panic("a denominator isn't zero")
+  digits = hundredths.decimal().pad_start(3, '0')
+  "{digits[..digits.size - 2]}.{digits[digits.size - 2..]}".with_commas()
+}
+
+expect Fraction(2, 30).to_two_places(:down) == "0.06"
+expect Fraction(20_000, 3).to_two_places(:half_up) == "6,666.67"
 expect Fraction(14, 4).text() == "7/2"
 expect Fraction(12, 4).text() == "3"
 expect Fraction(0, 9).text() == "0"

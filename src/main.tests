@@ -24,7 +24,7 @@ fn with_tool(scene: fn()) {
 
 // Worked by hand. For Pair, `loyal` and `late` see it once or twice at even odds, and `casual` sees
 // it once with the chance 1/3 + 1/6.
-const frequencies = """
+const full_report = """
   Audience: 4 readers, from a history of 3 issues
   Left out: 1 reader with no issues sent yet
 
@@ -40,11 +40,22 @@ const frequencies = """
            2     1.00  25.00%                 1.00   25.00%
   Issues were reused for 1 reader sent fewer than 2.
 
+  Package     Price  Sightings  Readers reached  Price per reader
+  Single     100.00       1.16             1.16             85.71
+  Pair     1,500.50       3.50             2.50            600.20
+
   """
 
-test "it prints the expected readers at each frequency" with scenarios {
+test "it prints the expected readers at each frequency, and compares the packages" with scenarios {
   with_tool(() => {
-    expect run_command("history packages") == CommandResult { stdout: frequencies }
+    expect run_command("history packages") == CommandResult { stdout: full_report }
+  })
+}
+
+test "a package that nobody notices has no price per reader" with scenarios {
+  with_tool(() => {
+    write_file("hidden", "package,price,placements\nHidden,5,0%\n")
+    expect run_command("history hidden").stdout.ends_with("0.00                 -\n")
   })
 }
 

@@ -1,5 +1,6 @@
 // The packages of placements that a sponsor can buy.
 import ./forecast { Forecaster }
+import ./fraction { Fraction }
 import ./history { History }
 import ./percent { Percent }
 import ./spread { Spread }
@@ -24,4 +25,14 @@ pub fn forecast_offers(history: History, packages: [Package]) -> List<Offer> {
   longest = packages.map(package => package.chances.size).max() else return []
   forecaster = Forecaster(history, longest)
   packages.map(package => Offer { package, exposures: forecaster.exposures(package.chances) })
+}
+
+// Returns the price of each reader who sees the sponsor at least once, or none if nobody would.
+pub fn Offer.price_per_reader(self) -> Fraction? {
+  reach = @exposures.at_least(1)
+  if reach.numerator.is_zero() { return none }
+  Fraction {
+    numerator: reach.denominator.mul_int(@package.price.units),
+    denominator: reach.numerator.mul_int(100),
+  }
 }

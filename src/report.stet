@@ -10,6 +10,7 @@ import ./spread { Spread }
 pub fn report(history: History, offers: [Offer]) -> Text {
   var sections: List<Text> = [audience_section(history)]
   for offer in offers { sections.push(offer_section(history, offer)) }
+  sections.push(comparison(offers))
   sections.join("\n")
 }
 
@@ -48,6 +49,22 @@ fn rounded_rows(exposures: Spread) -> List<List<Text>> {
     hundredths(readers[times].at_least),
     "{hundredths(odds[times].at_least)}%",
   ])
+}
+
+fn comparison(offers: [Offer]) -> Text {
+  header: List<Text> = ["Package", "Price", "Sightings", "Readers reached", "Price per reader"]
+  rows = offers.map(offer => comparison_row(offer))
+  unicode.format_table([header] + rows, [:left, :right, :right, :right, :right])
+}
+
+fn comparison_row(offer: Offer) -> List<Text> {
+  [
+    name_of(offer),
+    price_of(offer),
+    offer.exposures.sightings().to_two_places(:down),
+    offer.exposures.at_least(1).to_two_places(:down),
+    offer.price_per_reader().map(price => price.to_two_places(:half_up)) else "-",
+  ]
 }
 
 fn hundredths(count: Int) -> Text { decimal.text(count, 2).with_commas() }

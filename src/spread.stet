@@ -162,3 +162,11 @@ pub fn Spread.at_least(self, times: Size) -> Fraction {
 
   Fraction { numerator: sum, denominator: @scale }
 }
+
+// Returns how many times the sponsor is expected to be seen in all, which counts loyal readers
+// again and again.
+pub fn Spread.sightings(self) -> Fraction {
+  var sum = Integer.from_int(0)
+  for times, part in @parts { sum = sum.add(part.mul_int(times)) }
+  Fraction { numerator: sum, denominator: @scale }
+}
