@@ -1,0 +1,95 @@
+// A sponsor's goal, and the cheapest package that meets it.
+import big { Integer }
+import ./fraction { Fraction }
+import ./packages { Offer }
+import ./percent { Percent, certain, parse_percent }
+import ./spread { total }
+
+pub type Readers = Int where it >= 0
+pub type Times = Size where it >= 1, "has to be at least 1"
+
+pub type Target = readers(Readers) | share(Percent)
+
+pub Target is Shown {
+  fn text(self) -> Text {
+    match self {
+      :readers(count) => "{count}"
+      :share(percent) => "{percent.text().without_trailing_zeros()}%"
+    }
+  }
+}
+
+pub Target is FromText {
+  misfit = "must be a number of readers or a share of them, such as 500 or 40%"
+
+  fn read(text: Str) -> Target? {
+    if parse_percent(text) is some(percent) { return :share(percent) }
+    :readers(try Readers.of(try text.to_int()))
+  }
+}
+
+// The target is how many readers should be expected to see the sponsor at least `times` times.
+pub data Goal { target: Target, times: Times }
+
+// The exact figures decide, and not the printed ones.
+pub fn Goal.is_met_by(self, offer: Offer) -> Bool {
+  claim result == meets(offer, self)
+
+  needed = match @target {
+    :readers(count) => Fraction(count)
+    :share(percent) => Fraction {
+      numerator: Integer.from_int(offer.exposures.readers).mul_int(percent.units),
+      denominator: Integer.from_int(certain.units),
+    }
+  }
+
+  not offer.exposures.at_least(@times).is_below(needed)
+}
+
+pub spec fn meets(offer: Offer, goal: Goal) -> Bool {
+  spread = offer.exposures
+  reached = total(spread.parts[min(goal.times, spread.parts.size)..])
+  match goal.target {
+    :readers(count) => reached >= count * spread.scale.value()
+    :share(percent) => reached * certain.units >= percent.units * total(spread.parts)
+  }
+}
+
+// Returns the position of the cheapest offer that meets the goal. Between offers at the same price,
+// it's the one that gets more readers to the goal's frequency, and then the earlier one.
+pub fn Goal.find_cheapest(self, offers: [Offer]) -> Size? {
+  claim if result is none {
+    every offer in offers { not meets(offer, self) }
+  }
+
+  claim if result is some(at) { at < offers.size and meets(offers[at], self) }
+  claim if result is some(at) {
+    every offer in offers {
+      if offer.package.price < offers[at].package.price { not meets(offer, self) }
+    }
+  }
+
+  var best: Size? = none
+  for index, offer in offers {
+    invariant if best is none {
+      every i in 0..index { not meets(offers[i], self) }
+    }
+
+    invariant if best is some(at) {
+      at < index and meets(offers[at], self) and every i in 0..index {
+        if offers[i].package.price < offers[at].package.price { not meets(offers[i], self) }
+      }
+    }
+
+    if not @is_met_by(offer) { continue }
+    if best is some(at) and not @prefers(offer, offers[at]) { continue }
+    best = index
+  }
+
+  best
+}
+
+fn Goal.prefers(self, offer: Offer, rival: Offer) -> Bool {
+  if offer.package.price != rival.package.price { return offer.package.price < rival.package.price }
+  rival.exposures.at_least(@times).is_below(offer.exposures.at_least(@times))
+}
