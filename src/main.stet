@@ -1,18 +1,25 @@
-// reach HISTORY PACKAGES
+// reach HISTORY PACKAGES [--goal READERS [--times N]]
+//
+// Exits with 1 if no package meets the goal, 2 for bad input, and 3 if output was lost.
 import cli
 import io
 import system
+import ./goal { Goal, Target, Times }
 import ./input { Mistake }
 import ./packages { forecast_offers }
-import ./report { report }
+import ./report { goal_section, report }
 
 // Works out how many different readers will see a sponsor, and how often.
 data Options {
-  history: cli.File,   // CSV: reader, then each issue as 1 (opened), 0 (not opened) or - (not sent)
+  history: cli.File,  // CSV: reader, then each issue as 1 (opened), 0 (not opened) or - (not sent)
   packages: cli.File,  // CSV: package,price,placements, with rows such as Month,400,60% 3x35%
-}
+  goal: Target?,  // find the cheapest package that reaches this many readers, such as 500 or 40%
+  times: Times?,  // count toward the goal only those who see the sponsor at least N times
+} where times is none or goal is not none, "--times needs --goal"
 
-Options is cli.Cli { history as "HISTORY", packages as "PACKAGES" }
+Options is cli.Cli {
+  history as "HISTORY", packages as "PACKAGES", goal as "--goal READERS", times as "--times N"
+}
 
 // Each case holds the message for the user.
 type Failure = bad_input(Text) | write_failed(Text)
@@ -28,12 +35,20 @@ fn load<T: Owned>(file: cli.File, parse: fn(Str) -> T fails Mistake) -> T {
 fn run(options: Options) -> u8 {
   history = load(options.history, text => input.read_history(text))
   packages = load(options.packages, text => input.read_packages(text, history.issues))
-  text = report(history, forecast_offers(history, packages))
+  offers = forecast_offers(history, packages)
+  var text = report(history, offers), exit_code: u8 = 0
+  if options.goal is some(target) {
+    goal = Goal { target, times: options.times else 1 }
+    cheapest = goal.find_cheapest(offers)
+    text += "\n{goal_section(goal, offers, cheapest)}"
+    if cheapest is none { exit_code = 1 }
+  }
+
   io.with_stdout(print => print(text)) catch e {
     fail Failure.write_failed("the output is incomplete: {e.text()}")
   }
 
-  0
+  exit_code
 }
 
 fn report_error(exit_code: u8, message: Str) -> u8 {

@@ -2,6 +2,7 @@
 import decimal
 import printf
 import unicode
+import ./goal { Goal }
 import ./history { History }
 import ./packages { Offer }
 import ./rounding { round_shares }
@@ -64,6 +65,36 @@ fn comparison_row(offer: Offer) -> List<Text> {
     offer.exposures.sightings().to_two_places(:down),
     offer.exposures.at_least(1).to_two_places(:down),
     offer.price_per_reader().map(price => price.to_two_places(:half_up)) else "-",
+  ]
+}
+
+// `cheapest` is the position of the offer that was chosen.
+pub fn goal_section(goal: Goal, offers: [Offer], cheapest: Size?) -> Text {
+  who = match goal.target {
+    :readers(count) => count_readers(count)
+    :share(_) => "{goal.target} of the audience"
+  }
+
+  how_often = if goal.times == 1 { "once" } else { "{goal.times} times" }
+  header: List<Text> = ["Package", "Price", "Readers", "Meets the goal"]
+  rows = offers.map(offer => goal_row(goal, offer))
+  verdict = if cheapest is some(at) {
+    "Cheapest package that meets the goal: {name_of(offers[at])}, for {price_of(offers[at])}"
+  } else {
+    "No package meets the goal."
+  }
+
+  "Goal: seen at least {how_often} by {who}, on average\n"
+    + unicode.format_table([header] + rows, [:left, :right, :right])
+    + "\n{verdict}\n"
+}
+
+fn goal_row(goal: Goal, offer: Offer) -> List<Text> {
+  [
+    name_of(offer),
+    price_of(offer),
+    offer.exposures.at_least(goal.times).to_two_places(:down),
+    if goal.is_met_by(offer) { "yes" } else { "no" },
   ]
 }
 
