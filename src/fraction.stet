@@ -21,6 +21,12 @@ pub fn Fraction.is_below(self, other: Fraction) -> Bool {
   @numerator.mul(other.denominator).compare(other.numerator.mul(@denominator)) < 0
 }
 
+pub fn Fraction.divided_by(self, divisor: Int) -> Fraction {
+  require divisor > 0
+
+  Fraction { ..self, denominator: @denominator.mul_int(divisor) }
+}
+
 pub fn Fraction.in_lowest_terms(self) -> Fraction {
   claim result.is_at_least(self) and @is_at_least(result)
 

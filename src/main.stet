@@ -1,4 +1,4 @@
-// reach HISTORY PACKAGES [--goal READERS [--times N]]
+// reach HISTORY PACKAGES [--goal READERS [--times N]] [--exact]
 //
 // Exits with 1 if no package meets the goal, 2 for bad input, and 3 if output was lost.
 import cli
@@ -7,7 +7,7 @@ import system
 import ./goal { Goal, Target, Times }
 import ./input { Mistake }
 import ./packages { forecast_offers }
-import ./report { goal_section, report }
+import ./report { Figures, goal_section, report }
 
 // Works out how many different readers will see a sponsor, and how often.
 data Options {
@@ -15,6 +15,7 @@ data Options {
   packages: cli.File,  // CSV: package,price,placements, with rows such as Month,400,60% 3x35%
   goal: Target?,  // find the cheapest package that reaches this many readers, such as 500 or 40%
   times: Times?,  // count toward the goal only those who see the sponsor at least N times
+  exact: Bool,  // print the readers and odds at each frequency as exact fractions
 } where times is none or goal is not none, "--times needs --goal"
 
 Options is cli.Cli {
@@ -36,7 +37,8 @@ fn run(options: Options) -> u8 {
   history = load(options.history, text => input.read_history(text))
   packages = load(options.packages, text => input.read_packages(text, history.issues))
   offers = forecast_offers(history, packages)
-  var text = report(history, offers), exit_code: u8 = 0
+  figures: Figures = if options.exact { :exact } else { :rounded }
+  var text = report(history, offers, figures), exit_code: u8 = 0
   if options.goal is some(target) {
     goal = Goal { target, times: options.times else 1 }
     cheapest = goal.find_cheapest(offers)

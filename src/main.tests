@@ -59,6 +59,18 @@ test "a package that nobody notices has no price per reader" with scenarios {
   })
 }
 
+test "--exact prints fractions" with scenarios {
+  single = """
+    Single: 1 placement for 100.00
+    Times seen  Readers   Odds  At least this often  Odds
+             0     17/6  17/24                    4     1
+             1      7/6   7/24                  7/6  7/24
+    """
+  with_tool(() => {
+    expect run_command("history packages --exact").stdout.contains("\n{single}\n")
+  })
+}
+
 test "it names the cheapest package that meets the goal" with scenarios {
   verdict = """
     Goal: seen at least once by 62.5% of the audience, on average
@@ -137,7 +149,8 @@ test "a damaged file is refused or reported on, with no panic" (position: u16, n
   packages_text = if is_history { packages_csv } else { damaged(packages_csv, position, new_byte) }
   history = input.read_history(history_text) catch _ { return }
   packages = input.read_packages(packages_text, history.issues) catch _ { return }
-  expect report(history, forecast_offers(history, packages)).starts_with("Audience: ")
+  expect report(history, forecast_offers(history, packages), each(Figures.all))
+    .starts_with("Audience: ")
 }
 
 test "a reader that goes away ends the tool with 141" with scenarios {

@@ -8,9 +8,12 @@ import ./packages { Offer }
 import ./rounding { round_shares }
 import ./spread { Spread }
 
-pub fn report(history: History, offers: [Offer]) -> Text {
+// How the table of each package's frequencies is written.
+pub type Figures = rounded | exact
+
+pub fn report(history: History, offers: [Offer], figures: Figures) -> Text {
   var sections: List<Text> = [audience_section(history)]
-  for offer in offers { sections.push(offer_section(history, offer)) }
+  for offer in offers { sections.push(offer_section(history, offer, figures)) }
   sections.push(comparison(offers))
   sections.join("\n")
 }
@@ -25,12 +28,17 @@ fn audience_section(history: History) -> Text {
   text
 }
 
-fn offer_section(history: History, offer: Offer) -> Text {
+fn offer_section(history: History, offer: Offer, figures: Figures) -> Text {
   size = offer.package.chances.size
   placements = size.with_noun("placement", "placements")
   var text = "{name_of(offer)}: {placements} for {price_of(offer)}\n"
   header: List<Text> = ["Times seen", "Readers", "Odds", "At least this often", "Odds"]
-  text += unicode.format_table([header] + rounded_rows(offer.exposures), [:right; 5])
+  rows = match figures {
+    :rounded => rounded_rows(offer.exposures)
+    :exact => exact_rows(offer.exposures)
+  }
+
+  text += unicode.format_table([header] + rows, [:right; 5])
 
   newcomers = history.sent_fewer_than(size)
   if newcomers > 0 {
@@ -50,6 +58,20 @@ fn rounded_rows(exposures: Spread) -> List<List<Text>> {
     hundredths(readers[times].at_least),
     "{hundredths(odds[times].at_least)}%",
   ])
+}
+
+fn exact_rows(exposures: Spread) -> List<List<Text>> {
+  List.filled_by(exposures.parts.size, times => {
+    exactly = exposures.exactly(times)
+    at_least = exposures.at_least(times)
+    [
+      "{times}",
+      exactly.text(),
+      exactly.divided_by(exposures.readers).text(),
+      at_least.text(),
+      at_least.divided_by(exposures.readers).text(),
+    ]
+  })
 }
 
 fn comparison(offers: [Offer]) -> Text {
