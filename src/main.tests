@@ -40,9 +40,9 @@ const full_report = """
            2     1.00  25.00%                 1.00   25.00%
   Issues were reused for 1 reader sent fewer than 2.
 
-  Package     Price  Sightings  Readers reached  Price per reader
-  Single     100.00       1.16             1.16             85.71
-  Pair     1,500.50       3.50             2.50            600.20
+  Package     Price  Sightings  Readers reached  Per 1,000 reached
+  Single     100.00       1.16             1.16          85,714.29
+  Pair     1,500.50       3.50             2.50         600,200.00
 
   """
 
@@ -52,10 +52,10 @@ test "it prints the expected readers at each frequency, and compares the package
   })
 }
 
-test "a package that nobody notices has no price per reader" with scenarios {
+test "a package that nobody notices has no price per thousand" with scenarios {
   with_tool(() => {
     write_file("hidden", "package,price,placements\nHidden,5,0%\n")
-    expect run_command("history hidden").stdout.ends_with("0.00                 -\n")
+    expect run_command("history hidden").stdout.ends_with("0.00                  -\n")
   })
 }
 

@@ -27,12 +27,12 @@ pub fn forecast_offers(history: History, packages: [Package]) -> List<Offer> {
   packages.map(package => Offer { package, exposures: forecaster.exposures(package.chances) })
 }
 
-// Returns the price of each reader who sees the sponsor at least once, or none if nobody would.
-pub fn Offer.price_per_reader(self) -> Fraction? {
+// Returns the price of reaching a thousand different readers, or none if nobody is reached.
+pub fn Offer.price_per_thousand(self) -> Fraction? {
   reach = @exposures.at_least(1)
   if reach.numerator.is_zero() { return none }
   Fraction {
-    numerator: reach.denominator.mul_int(@package.price.units),
+    numerator: reach.denominator.mul_int(@package.price.units).mul_int(1000),
     denominator: reach.numerator.mul_int(100),
   }
 }

@@ -75,7 +75,7 @@ fn exact_rows(exposures: Spread) -> List<List<Text>> {
 }
 
 fn comparison(offers: [Offer]) -> Text {
-  header: List<Text> = ["Package", "Price", "Sightings", "Readers reached", "Price per reader"]
+  header: List<Text> = ["Package", "Price", "Sightings", "Readers reached", "Per 1,000 reached"]
   rows = offers.map(offer => comparison_row(offer))
   unicode.format_table([header] + rows, [:left, :right, :right, :right, :right])
 }
@@ -86,7 +86,7 @@ fn comparison_row(offer: Offer) -> List<Text> {
     price_of(offer),
     offer.exposures.sightings().to_two_places(:down),
     offer.exposures.at_least(1).to_two_places(:down),
-    offer.price_per_reader().map(price => price.to_two_places(:half_up)) else "-",
+    offer.price_per_thousand().map(price => price.to_two_places(:half_up)) else "-",
   ]
 }
 
