@@ -6,7 +6,7 @@ import ./percent { Percent, certain, parse_percent }
 import ./spread { total }
 
 pub type Readers = Int where it >= 0
-pub type Times = Size where it >= 1, "has to be at least 1"
+pub type Times = Int where it >= 1
 
 pub type Target = readers(Readers) | share(Percent)
 

@@ -102,6 +102,12 @@ test "it says so if no package meets the goal" with scenarios {
   })
 }
 
+test "the help gives the real range of --times" with scenarios {
+  with_tool(() => {
+    expect run_command("--help").stdout.contains("N times (at least 1)")
+  })
+}
+
 test "a goal that makes no sense is refused" with scenarios {
   options = each("--goal 101%", "--goal -1", "--goal 1 --times 0", "--times 2")
   with_tool(() => {

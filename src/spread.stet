@@ -145,7 +145,8 @@ pub fn Spread.exactly(self, times: Size) -> Fraction {
 
 // Returns how many readers are expected to see the sponsor this many times or more. Reach is
 // `at_least(1)`.
-pub fn Spread.at_least(self, times: Size) -> Fraction {
+pub fn Spread.at_least(self, times: Int) -> Fraction {
+  require times >= 0
   claim result.numerator.value() == total(@parts[min(times, @parts.size)..])
   claim result.denominator == @scale
 
