@@ -1,0 +1,37 @@
+#!/bin/sh
+# Runs the built program, $PROGRAM, on a year of a large weekly newsletter.
+set -eu
+
+# There are 150 readers for every pair of how many issues were sent, from 1 to 52, and how many of
+# those were opened. That's 214,500 readers, whose open rates average exactly one half.
+awk 'BEGIN {
+  printf "reader"
+  for (issue = 1; issue <= 52; issue++) printf ",week %d", issue
+  print ""
+  for (sent = 1; sent <= 52; sent++) for (opened = 0; opened <= sent; opened++) {
+    marks = ""
+    for (age = 52; age >= 1; age--) marks = marks "," (age > sent ? "-" : age > opened ? "0" : "1")
+    for (copy = 0; copy < 150; copy++) print "r" (++id) marks
+  }
+}' > history.csv
+printf 'package,price,placements\nOne,100,40%%\nYear,4000,52x37.5%%\n' > packages.csv
+
+"$PROGRAM" history.csv packages.csv --goal 21% > out
+
+expect_line() {
+  grep -qE -- "$1" out || { echo "expected '$1' in: $(cat out)"; exit 1; }
+}
+
+# Sightings are the audience, times one half, times the sum of the chances. They'd be fewer if the
+# issues from before a reader subscribed counted as ignored.
+expect_line '^Audience: 214,500 readers, from a history of 52 issues$'
+expect_line '^One +100\.00 +42,900\.00 +42,900\.00 '
+expect_line '^Year +4,000\.00 +2,091,375\.00 '
+expect_line '^Cheapest package that meets the goal: Year,'
+
+# The 53 printed frequencies of Year add up to the audience, and their odds to 100%.
+sums=$(tr -d ',.%' < out | awk '
+  /^Year:/ { inside = 1 }
+  inside && $1 ~ /^[0-9]+$/ { rows++; readers += $2; odds += $3 }
+  END { printf "%d %d %d", rows, readers, odds }')
+[ "$sums" = "53 21450000 10000" ] || { echo "the frequencies don't add up: $sums"; exit 1; }
