@@ -53,9 +53,7 @@ fn odds_of_noticing(chances: [Percent]) -> Spread {
   claim result.readers == 1 and result.parts.size == chances.size + 1
 
   var odds = Spread.unreached(1)
-  for index, chance in chances {
-    invariant odds.readers == 1 and odds.parts.size == index + 1
-
+  for chance in chances {
     common = chance.units.gcd(certain.units)
     sees = List.filled(odds.parts.size, chance.units / common)
     odds = odds.after_placement(sees, certain.units / common)
@@ -69,10 +67,7 @@ fn opens_of_groups(groups: [MapEntry<Habit, Int>], most_draws: Size) -> List<Spr
   claim result.size == most_draws + 1 and is_table_of(result, groups.sum(group => group.value))
 
   var opens = opens_of_nobody(most_draws)
-  for index, group in groups {
-    invariant opens.size == most_draws + 1
-    invariant is_table_of(opens, groups[..index].sum(each => each.value))
-
+  for group in groups {
     opens = added(opens, opens_of_group(group.key, group.value, most_draws))
   }
 

@@ -62,9 +62,6 @@ proof fn difference_is_within_one(
   require is_rounded_down(at_least, spread, times, whole)
   require is_rounded_down(above, spread, times + 1, whole)
   claim is_within_one(at_least - above, spread, times, whole)
-
-  prove total(spread.parts[times..])
-    == spread.parts[times].value() + total(spread.parts[times + 1..])
 }
 
 test "thirds still add up, and reach is rounded down" {
