@@ -1,3 +1,4 @@
+import big { Integer }
 import ./fraction { Fraction }
 import ./history { Mark }
 
@@ -134,4 +135,134 @@ test "sightings average the open rate times the chances, in numbers too large fo
   chance: Percent = 37.1
   spread = Forecaster(history, 40).exposures(List.filled(40, chance))
   expect spread.sightings().text() == Fraction(opened * 40 * 371, sent * 1000).text()
+}
+
+// Longer histories have too many draws to play out, so they're compared with the textbook formula.
+const weeks = 52
+
+type Weeks = Int where 0 <= it <= weeks
+data Reader { sent: Weeks, opened: Weeks } where opened <= sent
+type Readers = List<Reader> where it.size <= 4
+type Chances = List<Percent> where it.size <= 10
+
+// Each reader's record is the latest issues, and has `-` before those.
+fn long_history(readers: [Reader], issue_count: Size) -> History {
+  var history = History(issue_count)
+  for index, reader in readers {
+    marks = List.filled(issue_count - reader.sent, Mark.not_sent)
+      + List.filled(reader.opened, Mark.opened)
+      + List.filled(reader.sent - reader.opened, Mark.ignored)
+    _ = history.add_reader("{index}", marks)
+  }
+
+  history
+}
+
+fn long_exposures(readers: [Reader], chances: [Percent]) -> Spread {
+  Forecaster(long_history(readers, weeks), chances.size).exposures(chances)
+}
+
+fn choose(items: Int, chosen: Int) -> Int {
+  if not (0 <= chosen <= items) { return 0 }
+  var ways = 1
+  for index in 0..chosen { ways = ways * (items - index) / (index + 1) }
+  ways
+}
+
+// The hypergeometric formula, for the draws that are left once each full round has been counted.
+fn chance_of_opening(reader: Reader, draws: Int, opens: Int) -> Fraction {
+  last_draws = draws % reader.sent
+  last_opens = opens - draws / reader.sent * reader.opened
+  Fraction(
+    choose(reader.opened, last_opens)
+      * choose(reader.sent - reader.opened, last_draws - last_opens),
+    choose(reader.sent, last_draws),
+  )
+}
+
+// Returns the coefficients of the product of (1 - chance) + chance * x, in a Percent's units.
+fn noticing_polynomial(chances: [Percent]) -> List<Integer> {
+  zero = Integer.from_int(0)
+  var terms: List<Integer> = [Integer.from_int(1)]
+  for chance in chances {
+    missed = terms.map(term => term.mul_int(certain.units - chance.units)) + [zero]
+    noticed = [zero] + terms.map(term => term.mul_int(chance.units))
+    terms = List.filled_by(missed.size, power => missed[power].add(noticed[power]))
+  }
+
+  terms
+}
+
+fn by_formula(readers: [Reader], chances: [Percent]) -> List<Text> {
+  noticing = noticing_polynomial(chances)
+  List.filled_by(chances.size + 1, times => {
+    var numerator = Integer.from_int(0), denominator = Integer.from_int(1)
+    for reader in readers.filter(reader => reader.sent > 0) {
+      for draws, weight in noticing {
+        opening = chance_of_opening(reader, draws, times)
+        numerator =
+          numerator.mul(opening.denominator).add(denominator.mul(weight).mul(opening.numerator))
+        denominator = denominator.mul(opening.denominator)
+      }
+    }
+
+    all_noticing = Integer.from_int(certain.units).pow(chances.size)
+    Fraction { numerator, denominator: denominator.mul(all_noticing) }.text()
+  })
+}
+
+test "up to a year's forecast is what the formula gives" (readers: Readers, chances: Chances) {
+  expect texts(long_exposures(readers, chances)) == by_formula(readers, chances)
+}
+
+// Some were sent as many issues as each other, and some have theirs reused once or many times.
+fn mixed_readers() -> List<Reader> {
+  [(52, 17), (7, 3), (52, 40), (23, 22), (52, 17), (24, 1), (1, 1), (7, 0), (0, 0), (12, 5)].map(
+    ((sent, opened)) => Reader { sent, opened }
+  )
+}
+
+fn mixed_chances() -> List<Percent> {
+  pattern: List<Percent> = [37.5, 100, 0.1, 80, 0, 33.3333333333333333]
+  List.filled_by(24, index => pattern[index % pattern.size])
+}
+
+test "so it is for a long package" {
+  expect texts(long_exposures(mixed_readers(), mixed_chances()))
+    == by_formula(mixed_readers(), mixed_chances())
+}
+
+test "issues from before everyone subscribed change nothing" (
+  readers: Readers,
+  chances: Chances,
+  earlier: u8,
+) {
+  longer = Forecaster(long_history(readers, weeks + earlier), chances.size + 2)
+  expect texts(longer.exposures(chances)) == texts(long_exposures(readers, chances))
+}
+
+fn each_placement_helps(readers: [Reader], chances: [Percent]) -> Bool {
+  forecaster = Forecaster(long_history(readers, weeks), chances.size)
+  whole = forecaster.exposures(chances)
+  for index in 0..chances.size {
+    without = forecaster.exposures(chances[..index] + chances[index + 1..])
+    for times in 0..=chances.size {
+      if whole.at_least(times).is_below(without.at_least(times)) { return false }
+    }
+  }
+
+  true
+}
+
+test "in a long history too, one more placement lowers no figure" (
+  readers: Readers,
+  chances: Chances,
+) {
+  expect each_placement_helps(readers, chances)
+}
+
+test "nor does the placement that first makes a reader's issues be reused" {
+  sent = each(5..=9)
+  reader = Reader { sent, opened: each(0..=sent) }
+  expect each_placement_helps([reader], mixed_chances()[..sent + 1])
 }
