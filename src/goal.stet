@@ -3,7 +3,7 @@ import big { Integer }
 import ./fraction { Fraction }
 import ./packages { Offer }
 import ./percent { Percent, certain, parse_percent }
-import ./spread { total }
+import ./spread { Spread, total }
 
 pub type Readers = Int where it >= 0
 pub type Times = Int where it >= 1
@@ -48,11 +48,18 @@ pub fn Goal.is_met_by(self, offer: Offer) -> Bool {
 
 pub spec fn meets(offer: Offer, goal: Goal) -> Bool {
   spread = offer.exposures
-  reached = total(spread.parts[min(goal.times, spread.parts.size)..])
   match goal.target {
-    :readers(count) => reached >= count * spread.scale.value()
-    :share(percent) => reached * certain.units >= percent.units * total(spread.parts)
+    :readers(count) => reached(spread, goal.times) >= count * spread.scale.value()
+    :share(percent) =>
+      reached(spread, goal.times) * certain.units >= percent.units * total(spread.parts)
   }
+}
+
+// The readers at this frequency or above, times the spread's scale.
+pub spec fn reached(spread: Spread, times: Int) -> Int {
+  require times >= 0
+
+  total(spread.parts[min(times, spread.parts.size)..])
 }
 
 // Returns the position of the cheapest offer that meets the goal. Between offers at the same price,
@@ -69,6 +76,14 @@ pub fn Goal.find_cheapest(self, offers: [Offer]) -> Size? {
     }
   }
 
+  claim if result is some(at) {
+    every i, offer in offers {
+      if offer.package.price == offers[at].package.price and meets(offer, self) {
+        wins_tie(offers, at, i, @times)
+      }
+    }
+  }
+
   var best: Size? = none
   for index, offer in offers {
     invariant if best is none {
@@ -81,12 +96,31 @@ pub fn Goal.find_cheapest(self, offers: [Offer]) -> Size? {
       }
     }
 
+    invariant if best is some(at) {
+      every i in 0..index {
+        if offers[i].package.price == offers[at].package.price and meets(offers[i], self) {
+          wins_tie(offers, at, i, @times)
+        }
+      }
+    }
+
     if not @is_met_by(offer) { continue }
     if best is some(at) and not @prefers(offer, offers[at]) { continue }
     best = index
   }
 
   best
+}
+
+// The winner gets at least as many readers to the frequency as its rival does, and more of them if
+// the rival is listed first.
+pub spec fn wins_tie(offers: [Offer], winner: Int, rival: Int, times: Int) -> Bool {
+  require 0 <= winner < offers.size, 0 <= rival < offers.size, times >= 0
+
+  ours = offers[winner].exposures
+  theirs = offers[rival].exposures
+  lead = reached(ours, times) * theirs.scale.value() - reached(theirs, times) * ours.scale.value()
+  if rival < winner { lead > 0 } else { lead >= 0 }
 }
 
 fn Goal.prefers(self, offer: Offer, rival: Offer) -> Bool {
