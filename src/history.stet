@@ -42,16 +42,31 @@ pub type History {
   // Each reader is counted once.
   claim @audience + @left_out == @ids.size
 
-pub fn History.new(issues: Size) -> History { History { issues } }
+pub fn History.new(issues: Size) -> History {
+  claim result.issues == issues and result.ids.is_empty() and result.groups.is_empty()
+
+  History { issues }
+}
+
+pub spec fn History.readers_with(self, habit: Habit) -> Int { @groups.get(habit) else 0 }
 
 // Returns false, and changes nothing, if the reader is already there.
 pub fn History.add_reader(edit self, id: Str, marks: [Mark]) -> Bool {
   require marks.size == @issues
   claim result == not (old @ids).has(id)
   claim if not result { identical(self, old self) }
-  claim if result and marks.any(mark => mark != :not_sent) {
-    @groups.get(habit_of(marks)) == ((old @groups).get(habit_of(marks)) else 0) + 1
+  claim @ids.has(id) and @issues == old @issues
+  claim if result { @ids.keys() == (old @ids).keys() + [id] }
+
+  // The reader joins their own group and no other, unless they were sent nothing.
+  claim if result {
+    every habit: Habit {
+      @readers_with(habit)
+        == (old self).readers_with(habit) + Int(habit.sent > 0 and habit == habit_of(marks))
+    }
   }
+
+  claim if result { @left_out == old @left_out + Int(habit_of(marks).sent == 0) }
 
   if @ids.has(id) { return false }
   habit = habit_of(marks)
