@@ -1,15 +1,38 @@
 // Reads the writer's CSV files.
 import csv
 import unicode
-import ./history { History, Mark }
+import ./history { Habit, History, Mark }
 import ./packages { Package, parse_price }
 import ./percent { Percent, parse_percent }
 
 pub data Mistake { line: Int?, message: Text }
 
+pub spec fn filled_rows(text: [u8]) -> List<List<List<u8>>> {
+  csv.table_of(text, ',').filter(row => row.any(cell => not is_blank(cell)))
+}
+
+pub spec fn is_blank(cell: [u8]) -> Bool {
+  every char in utf8_chars(cell) { is_blank_char(char) }
+}
+
+spec fn is_plain_csv(reader: csv.Reader) -> Bool {
+  reader.separator_byte() == ',' and not reader.is_exact()
+}
+
+spec fn rows_left(reader: csv.Reader) -> List<List<List<u8>>> { filled_rows(reader.remaining()) }
+
+spec fn cells(reader: csv.Reader) -> List<List<u8>> { reader.row.map(cell => cell.bytes) }
+
 // Moves to the next row that has anything in it, or returns false at the end.
 fn next_row(edit reader: csv.Reader) -> Bool {
+  proved require is_plain_csv(reader)
+  claim is_plain_csv(reader)
+  claim if succeeds and result { rows_left(old reader) == [cells(reader)] + rows_left(reader) }
+  claim if succeeds and not result { rows_left(old reader) == [] }
+
   loop {
+    invariant is_plain_csv(reader) and rows_left(reader) == rows_left(old reader)
+
     has_row = reader.next() catch e { fail Mistake { line: e.line, message: "{e.kind.message()}" } }
     if not has_row { return false }
     if reader.row.any(cell => not cell.is_blank()) { return true }
@@ -21,6 +44,10 @@ fn mistake(reader: csv.Reader, take message: Text) -> Mistake {
 }
 
 fn read_header(edit reader: csv.Reader) -> List<Text> {
+  proved require is_plain_csv(reader)
+  claim is_plain_csv(reader)
+  claim if succeeds { rows_left(old reader) == [cells(reader)] + rows_left(reader) }
+
   if not next_row(edit reader) { fail Mistake { line: none, message: "the file is empty" } }
   reader.row.map(cell => copy unicode.trim(cell))
 }
@@ -31,26 +58,59 @@ fn check_width(reader: csv.Reader, columns: Int) {
   }
 }
 
+// The rows that come after the header.
+pub spec fn rows_of(text: [u8]) -> List<List<List<u8>>> {
+  rows = filled_rows(csv.without_bom(text, true))
+  rows[min(1, rows.size)..]
+}
+
+// How many of a reader's cells, after the id, hold this symbol.
+pub spec fn count_marked(row: [List<u8>], symbol: [u8]) -> Int {
+  row[min(1, row.size)..].count(cell => cell.trim() == symbol)
+}
+
+// A `-` plays no part in this, so it's never taken for an ignored issue.
+pub spec fn has_habit(row: [List<u8>], habit: Habit) -> Bool {
+  count_marked(row, "1") == habit.opened and count_marked(row, "0") == habit.sent - habit.opened
+}
+
+// Each group has as many readers as there are rows with its habit.
+pub spec fn is_tally_of(history: History, rows: [List<List<u8>>]) -> Bool {
+  history.left_out == rows.count(row => has_habit(row, Habit { sent: 0, opened: 0 }))
+    and every habit: Habit {
+      habit.sent == 0 or history.readers_with(habit) == rows.count(row => has_habit(row, habit))
+    }
+}
+
+// Each row has its own id, since a Set can't list one twice.
+pub spec fn has_ids_of(history: History, rows: [List<List<u8>>]) -> Bool {
+  history.ids.size == rows.size and every i, row in rows {
+    row.size > 0 and is_utf8(row[0]) and history.ids.keys()[i] == unicode.trim(row[0])
+  }
+}
+
 // The file has a row for each reader and a column for each issue.
 pub fn read_history(text: Str) -> History {
   claim if succeeds { result.audience > 0 }
+  claim if succeeds { is_tally_of(result, rows_of(text)) }
+  claim if succeeds { has_ids_of(result, rows_of(text)) }
 
   var reader = csv.reader(text, ',')
   issues = read_issue_names(edit reader)
   var history = History(issues.size)
+  spec var done = List<List<List<u8>>>()
   while next_row(edit reader) {
+    invariant is_plain_csv(reader) and history.issues == issues.size
+    invariant done + rows_left(reader) == rows_of(text)
+    invariant is_tally_of(history, done)
+    invariant has_ids_of(history, done)
+
     check_width(reader, issues.size + 1)
     id = unicode.trim(reader.row[0])
     if id.is_empty() { fail mistake(reader, "the reader has no id") }
-    marks = List.filled_by(issues.size, index => {
-      cell = reader.row[index + 1]
-      parse_mark(cell) else fail mistake(
-        reader,
-        "issue '{issues[index]}' has '{cell}': write 1 (opened), 0 (not opened) or - (not sent)",
-      )
-    })
-
+    marks = read_marks(reader, issues)
     if not history.add_reader(id, marks) { fail mistake(reader, "reader '{id}' is listed twice") }
+    spec done = done + [cells(reader)]
   }
 
   if history.audience <= 0 {
@@ -61,6 +121,10 @@ pub fn read_history(text: Str) -> History {
 }
 
 fn read_issue_names(edit reader: csv.Reader) -> List<Text> {
+  proved require is_plain_csv(reader)
+  claim is_plain_csv(reader)
+  claim if succeeds { rows_left(old reader) == [cells(reader)] + rows_left(reader) }
+
   var names = read_header(edit reader)
   if names.size < 2 or not names[0].equals_no_case_ascii("reader") {
     fail mistake(reader, "the header should be 'reader' and then the issues, with commas between")
@@ -76,8 +140,32 @@ fn read_issue_names(edit reader: csv.Reader) -> List<Text> {
   names
 }
 
+fn read_marks(reader: csv.Reader, issues: [Text]) -> List<Mark> {
+  proved require reader.row.size == issues.size + 1
+  claim if succeeds { result.size == issues.size }
+  claim if succeeds {
+    result.count(mark => mark == :opened) == count_marked(cells(reader), "1")
+  }
+
+  claim if succeeds {
+    result.count(mark => mark == :ignored) == count_marked(cells(reader), "0")
+  }
+
+  List.filled_by(issues.size, index => {
+    cell = reader.row[index + 1]
+    parse_mark(cell) else fail mistake(
+      reader,
+      "issue '{issues[index]}' has '{cell}': write 1 (opened), 0 (not opened) or - (not sent)",
+    )
+  })
+}
+
 // A blank is refused, since exports use it both for "not opened" and for "not yet subscribed".
 fn parse_mark(cell: Str) -> Mark? {
+  claim (result == :opened) == (cell.trim() == "1")
+  claim (result == :ignored) == (cell.trim() == "0")
+  claim (result == :not_sent) == (cell.trim() == "-")
+
   symbol = cell.trim()
   Mark.all.first_where(mark => mark.symbol == symbol)
 }

@@ -75,3 +75,20 @@ test "a package can't have more placements than there are issues" {
   expect package_mistake("A,1,{placements}")
     == "2: each placement needs its own issue, and the history has only 4 issues"
 }
+
+// The claims only cover a file that's accepted, so this checks that a valid one is.
+test "any valid history is accepted, and each row is in its group" (records: List<[Mark; 5]>) {
+  var text = "reader,a,b,c,d,e\nloyal,1,1,1,1,1\n"
+  var groups = Map.of_pairs([(Habit { sent: 5, opened: 5 }, 1)])
+  for id, record in records {
+    text += "{id},{record.map(mark => mark.symbol).join(",")}\n"
+    sent = record.count(mark => mark != :not_sent)
+    if sent > 0 {
+      groups.increment(Habit { sent, opened: record.count(mark => mark == :opened) })
+    }
+  }
+
+  history = read_history(text)
+  expect history.groups == groups
+  expect history.audience + history.left_out == records.size + 1
+}
