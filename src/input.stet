@@ -170,10 +170,24 @@ fn parse_mark(cell: Str) -> Mark? {
   Mark.all.first_where(mark => mark.symbol == symbol)
 }
 
+pub spec fn is_row_of(package: Package, row: [List<u8>]) -> Bool {
+  row.size == 3
+    and is_utf8(row[0])
+    and is_utf8(row[1])
+    and package.name == unicode.trim(row[0])
+    and parse_price(row[1].trim()) == package.price
+}
+
 // The file has a row for each package. `issues` is how many the history has.
 pub fn read_packages(text: Str, issues: Size) -> List<Package> {
   claim if succeeds {
     result.size > 0 and every package in result { 1 <= package.chances.size <= issues }
+  }
+
+  // No package is left out of the comparison, or given another's price.
+  claim if succeeds {
+    result.size == rows_of(text).size
+      and every i, package in result { is_row_of(package, rows_of(text)[i]) }
   }
 
   var reader = csv.reader(text, ',')
@@ -183,7 +197,12 @@ pub fn read_packages(text: Str, issues: Size) -> List<Package> {
   }
 
   var packages = List<Package>(), names = Set<Text>()
+  spec var done = List<List<List<u8>>>()
   while next_row(edit reader) {
+    invariant is_plain_csv(reader) and done + rows_left(reader) == rows_of(text)
+    invariant packages.size == done.size
+      and every i, package in packages { is_row_of(package, done[i]) }
+
     check_width(reader, header.size)
     name = unicode.trim(reader.row[0])
     if name.is_empty() { fail mistake(reader, "the package has no name") }
@@ -194,6 +213,7 @@ pub fn read_packages(text: Str, issues: Size) -> List<Package> {
     price = parse_price(reader.row[1].trim())
       else fail mistake(reader, "'{reader.row[1]}' isn't a price such as 1200 or 99.50")
     packages.push(Package { name, price, chances: read_chances(reader, issues) })
+    spec done = done + [cells(reader)]
   }
 
   if packages.is_empty() {
