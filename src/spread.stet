@@ -2,6 +2,7 @@
 // once, twice and so on.
 import big { Integer }
 import ./fraction { Fraction }
+import ./ratio { Ratio, equal_in_turn, sums_are_equal }
 
 // `parts[f] / scale` readers are expected at frequency f.
 pub type Spread {
@@ -22,6 +23,11 @@ pub spec fn none_negative(parts: [Integer]) -> Bool {
 // Nobody is at a frequency outside the list.
 pub spec fn value_at(parts: [Integer], frequency: Int) -> Int {
   if 0 <= frequency < parts.size { parts[frequency].value() } else { 0 }
+}
+
+// How many readers are expected at this frequency.
+pub spec fn Spread.at(self, frequency: Int) -> Ratio {
+  Ratio { top: value_at(@parts, frequency), bottom: @scale.value() }
 }
 
 // Readers who haven't seen the sponsor yet.
@@ -72,6 +78,7 @@ pub spec fn rising(parts: [Integer], sees: [Int], frequency: Int) -> Int {
 pub fn Spread.plus(self, other: Spread) -> Spread {
   claim result.readers == @readers + other.readers
   claim result.parts.size == max(@parts.size, other.parts.size)
+  claim every f in 0..result.parts.size { result.at(f).is_equal_to(@at(f).plus(other.at(f))) }
 
   factors = factors_to_common_scale(@scale, other.scale)
   Spread {
@@ -90,18 +97,66 @@ pub fn Spread.average(outcomes: [Spread], odds: Spread, readers: Int) -> Spread 
   }
 
   claim result.readers == readers and result.parts.size == outcomes.size
+  claim every f in 0..outcomes.size { result.at(f).is_equal_to(average_at(outcomes, odds, f)) }
 
   var parts = List<Integer>(), scale = Integer.from_int(1)
   for index, outcome in outcomes {
     invariant parts.size == index and none_negative(parts) and scale.value() > 0
     invariant total(parts) == total(odds.parts[..index]) * readers * scale.value()
+    invariant every f in 0..outcomes.size {
+      Ratio { top: value_at(parts, f), bottom: scale.value() * odds.scale.value() }.is_equal_to(
+        average_at(outcomes[..index], odds, f)
+      )
+    }
 
     factors = factors_to_common_scale(scale, outcome.scale)
+    prove every f in 0..outcomes.size {
+      Ratio {
+        top: value_at(parts, f) * factors.0.value()
+          + value_at(outcome.parts, f) * (factors.1.value() * odds.parts[index].value()),
+        bottom: scale.value() * factors.0.value() * odds.scale.value(),
+      }.is_equal_to(average_at(outcomes[..index + 1], odds, f))
+    } by {
+      one_more_outcome(
+        value_at(parts, f),
+        scale.value(),
+        average_at(outcomes[..index], odds, f),
+        outcome.at(f),
+        odds.at(index),
+        factors.0.value(),
+        factors.1.value(),
+      )
+    }
+
     parts = weighted_sum(parts, factors.0, outcome.parts, factors.1.mul(odds.parts[index]))
     scale = scale.mul(factors.0)
   }
 
   Spread { readers, parts, scale: scale.mul(odds.scale) }
+}
+
+// Adds up each outcome's readers at this frequency, times the odds of that outcome.
+pub spec fn average_at(outcomes: [Spread], odds: Spread, frequency: Int) -> Ratio {
+  outcome = outcomes.last() else return Ratio { top: 0, bottom: 1 }
+  last = outcomes.size - 1
+  average_at(outcomes[..last], odds, frequency).plus(outcome.at(frequency).times(odds.at(last)))
+}
+
+proof fn one_more_outcome(
+  part: Int,
+  scale: Int,
+  so_far: Ratio,
+  outcome: Ratio,
+  odds: Ratio,
+  factor: Int,
+  outcome_factor: Int,
+) {
+  require scale > 0, factor > 0, scale * factor == outcome.bottom * outcome_factor
+  require Ratio { top: part, bottom: scale * odds.bottom }.is_equal_to(so_far)
+  claim Ratio {
+    top: part * factor + outcome.top * (outcome_factor * odds.top),
+    bottom: scale * factor * odds.bottom,
+  }.is_equal_to(so_far.plus(outcome.times(odds)))
 }
 
 // Returns the smallest factors that make two scales equal.
@@ -119,6 +174,9 @@ fn weighted_sum(a: [Integer], a_weight: Integer, b: [Integer], b_weight: Integer
   proved require a_weight.value() >= 0 and b_weight.value() >= 0
   claim result.size == max(a.size, b.size) and none_negative(result)
   claim total(result) == total(a) * a_weight.value() + total(b) * b_weight.value()
+  claim every i, sum in result {
+    sum.value() == value_at(a, i) * a_weight.value() + value_at(b, i) * b_weight.value()
+  }
 
   var sums = List<Integer>()
   for index in 0..max(a.size, b.size) {
@@ -126,6 +184,9 @@ fn weighted_sum(a: [Integer], a_weight: Integer, b: [Integer], b_weight: Integer
     invariant total(sums)
       == total(a[..min(index, a.size)]) * a_weight.value()
         + total(b[..min(index, b.size)]) * b_weight.value()
+    invariant every i, sum in sums {
+      sum.value() == value_at(a, i) * a_weight.value() + value_at(b, i) * b_weight.value()
+    }
 
     var sum = if index < a.size { a[index].mul(a_weight) } else { Integer.from_int(0) }
     if index < b.size { sum = sum.add(b[index].mul(b_weight)) }
