@@ -3,9 +3,13 @@
 // Noticing is independent of opening, so the two are worked out apart: how many of the placements a
 // reader would notice if they opened every issue, and how many they open of that many issues drawn
 // at random. The second depends only on the history, so all the packages share it.
+part proofs/forecast
+
 import ./history { Habit, History }
+import ./model { factorial, one_more_draw, opens_are_at_most_draws, ways_to_open }
 import ./percent { Percent, certain }
-import ./spread { Spread }
+import ./ratio { Ratio }
+import ./spread { Spread, rising, staying }
 
 // `opens[n]` spreads the audience over how many they open of n issues drawn at random.
 pub type Forecaster { pub readonly audience: Int, pub readonly opens: List<Spread> }
@@ -80,6 +84,8 @@ fn opens_of_group(habit: Habit, readers: Int, most_draws: Size) -> List<Spread> 
   proved require habit.sent > 0 and readers >= 0
   claim result.size == most_draws + 1 and is_table_of(result, readers)
 
+  claim every draws, spread in result { is_opens_of_group(spread, habit, readers, draws) }
+
   // However late they subscribed, readers who never ignored an issue open all that are drawn.
   claim if habit.opened == habit.sent {
     every draws, spread in result { is_only_at(spread, draws) }
@@ -93,12 +99,16 @@ fn opens_of_group(habit: Habit, readers: Int, most_draws: Size) -> List<Spread> 
   var opens: List<Spread> = [Spread.unreached(readers)]
   var in_deck = habit.sent
   var supplied = habit.opened  // the opened issues that have been dealt or are still in the deck
+  spec var rounds = 1
   for draws in 0..most_draws {
     invariant opens.size == draws + 1 and is_table_of(opens, readers) and in_deck > 0
     invariant every f, part in opens[draws].parts {
       part.value() == 0 or 0 <= supplied - f <= in_deck
     }
 
+    invariant rounds >= 1 and in_deck <= habit.sent
+    invariant draws + in_deck == rounds * habit.sent and supplied == rounds * habit.opened
+    invariant every n, spread in opens { is_opens_of_group(spread, habit, readers, n) }
     invariant if habit.opened == habit.sent {
       supplied == draws + in_deck and every n, spread in opens { is_only_at(spread, n) }
     }
@@ -109,14 +119,42 @@ fn opens_of_group(habit: Habit, readers: Int, most_draws: Size) -> List<Spread> 
 
     opened_in_deck = List.filled_by(draws + 1, dealt => supplied - dealt)
     opens.push(opens[draws].after_placement(opened_in_deck, in_deck))
+    prove is_opens_of_group(opens[draws + 1], habit, readers, draws + 1) by {
+      dealing_is_exact(
+        opens[draws],
+        opens[draws + 1],
+        habit,
+        readers,
+        rounds,
+        draws,
+        in_deck,
+        supplied,
+        opened_in_deck,
+      )
+    }
+
     in_deck -= 1
     if in_deck == 0 {
       in_deck = habit.sent
       supplied += habit.opened
+      spec rounds += 1
     }
   }
 
   opens
+}
+
+spec fn group_opening(habit: Habit, readers: Int, draws: Int, opens: Int) -> Ratio {
+  Ratio {
+    top: readers * ways_to_open(habit.opened, habit.sent - habit.opened, draws, opens),
+    bottom: factorial(habit.sent),
+  }
+}
+
+spec fn is_opens_of_group(spread: Spread, habit: Habit, readers: Int, draws: Int) -> Bool {
+  every f in 0..=draws {
+    spread.at(f).is_equal_to(group_opening(habit, readers, draws, f))
+  }
 }
 
 spec fn is_only_at(spread: Spread, frequency: Int) -> Bool {
