@@ -6,27 +6,49 @@
 part proofs/forecast
 
 import ./history { Habit, History }
-import ./model { factorial, one_more_draw, opens_are_at_most_draws, ways_to_open }
+import ./model {
+  Group, all_ways_to_notice, all_ways_to_open, factorial, is_exact, longest_record, ways_to_notice,
+  ways_to_open,
+}
 import ./percent { Percent, certain }
-import ./ratio { Ratio }
-import ./spread { Spread, rising, staying }
+import ./ratio { Ratio, equal_in_turn, products_are_equal, tops_add_up }
+import ./spread { Spread, average_at, rising, staying }
 
 // `opens[n]` spreads the audience over how many they open of n issues drawn at random.
-pub type Forecaster { pub readonly audience: Int, pub readonly opens: List<Spread> }
+pub type Forecaster {
+  pub readonly audience: Int,
+  pub readonly opens: List<Spread>,
+  pub readonly groups: ProofOnly<List<Group>>,
+}
   claim @audience >= 0 and is_table_of(@opens, @audience)
+  claim are_opens_of(@opens, @groups, longest_record(@groups))
 
 pub spec fn is_table_of(opens: [Spread], readers: Int) -> Bool {
   every draws, spread in opens { spread.readers == readers and spread.parts.size == draws + 1 }
 }
 
+pub spec fn are_opens_of(opens: [Spread], groups: [Group], longest: Int) -> Bool {
+  every draws, spread in opens {
+    every f in 0..=draws {
+      spread.at(f).is_equal_to(expected_opening(groups, longest, draws, f))
+    }
+  }
+}
+
+pub spec fn expected_opening(groups: [Group], longest: Int, draws: Int, opens: Int) -> Ratio {
+  Ratio { top: all_ways_to_open(groups, longest, draws, opens), bottom: factorial(longest) }
+}
+
 pub fn Forecaster.new(history: History, most_placements: Size) -> Forecaster {
   claim result.audience == history.audience and result.opens.size == most_placements + 1
+  claim result.groups == history.groups.entry_list()
 
   // Groups that were sent as many issues share a scale, so adding those up first is much quicker.
   groups = history.groups.entry_list()
   cohorts = groups.group_by(group => group.key.sent)
   proof sum_by_groups(groups, group => group.key.sent, cohorts, group => group.value)
 
+  longest: ProofOnly<Int> = proof_only(longest_record(groups))
   var opens = opens_of_nobody(most_placements)
   cohort_list = cohorts.entry_list()
   for index, cohort in cohort_list {
@@ -36,10 +58,24 @@ pub fn Forecaster.new(history: History, most_placements: Size) -> Forecaster {
       cohort_list[..index].sum(each => each.value.sum(group => group.value)),
     )
 
-    opens = added(opens, opens_of_groups(cohort.value, most_placements))
+    invariant are_opens_of(opens, members(cohort_list[..index]), longest)
+
+    of_cohort = opens_of_groups(cohort.value, most_placements, longest)
+    sums = added(opens, of_cohort)
+    proof tables_add_up(
+      sums,
+      opens,
+      of_cohort,
+      members(cohort_list[..index]),
+      cohort.value,
+      longest,
+    )
+    prove members(cohort_list[..index + 1]) == members(cohort_list[..index]) + cohort.value
+    opens = sums
   }
 
-  Forecaster { audience: history.audience, opens }
+  proof cohorts_hold_everyone(opens, groups, cohorts, longest)
+  Forecaster { audience: history.audience, opens, groups: proof_only(groups) }
 }
 
 // Returns how often the audience sees placements that have these chances of being noticed.
@@ -48,31 +84,60 @@ pub fn Forecaster.exposures(self, chances: [Percent]) -> Spread {
 
   // With Spread's own claim, this says that the frequencies add up to the audience.
   claim result.readers == @audience and result.parts.size == chances.size + 1
+  claim is_exact(result, @groups, chances)
 
-  Spread.average(@opens[..chances.size + 1], odds_of_noticing(chances), @audience)
+  outcomes = @opens[..chances.size + 1]
+  odds = odds_of_noticing(chances)
+  spread = Spread.average(outcomes, odds, @audience)
+  proof averaging_is_exact(spread, outcomes, odds, @groups, chances)
+  spread
 }
 
 // Spreads one reader, who opens every issue, over how many of the placements they notice.
 fn odds_of_noticing(chances: [Percent]) -> Spread {
   claim result.readers == 1 and result.parts.size == chances.size + 1
+  claim are_odds_of(result, chances)
 
   var odds = Spread.unreached(1)
-  for chance in chances {
+  for index, chance in chances {
+    invariant odds.readers == 1
+      and odds.parts.size == index + 1
+      and are_odds_of(odds, chances[..index])
+
     common = chance.units.gcd(certain.units)
     sees = List.filled(odds.parts.size, chance.units / common)
+    spec before = odds
     odds = odds.after_placement(sees, certain.units / common)
+    proof noticing_is_exact(
+      before,
+      odds,
+      chances[..index + 1],
+      sees,
+      certain.units / common,
+      common,
+    )
   }
 
   odds
 }
 
-fn opens_of_groups(groups: [MapEntry<Habit, Int>], most_draws: Size) -> List<Spread> {
-  proved require every group in groups { group.key.sent > 0 and group.value > 0 }
+fn opens_of_groups(groups: [Group], most_draws: Size, longest: ProofOnly<Int>) -> List<Spread> {
+  proved require every group in groups { 0 < group.key.sent <= longest and group.value > 0 }
+  claim are_opens_of(result, groups, longest)
   claim result.size == most_draws + 1 and is_table_of(result, groups.sum(group => group.value))
 
   var opens = opens_of_nobody(most_draws)
-  for group in groups {
-    opens = added(opens, opens_of_group(group.key, group.value, most_draws))
+  for index, group in groups {
+    invariant opens.size == most_draws + 1
+      and is_table_of(opens, groups[..index].sum(each => each.value))
+    invariant are_opens_of(opens, groups[..index], longest)
+
+    of_group = opens_of_group(group.key, group.value, most_draws)
+    proof group_is_rescaled(of_group, group, longest)
+    sums = added(opens, of_group)
+    proof tables_add_up(sums, opens, of_group, groups[..index], [group], longest)
+    prove groups[..index + 1] == groups[..index] + [group]
+    opens = sums
   }
 
   opens
@@ -144,25 +209,15 @@ fn opens_of_group(habit: Habit, readers: Int, most_draws: Size) -> List<Spread> 
   opens
 }
 
-spec fn group_opening(habit: Habit, readers: Int, draws: Int, opens: Int) -> Ratio {
-  Ratio {
-    top: readers * ways_to_open(habit.opened, habit.sent - habit.opened, draws, opens),
-    bottom: factorial(habit.sent),
-  }
-}
-
-spec fn is_opens_of_group(spread: Spread, habit: Habit, readers: Int, draws: Int) -> Bool {
-  every f in 0..=draws {
-    spread.at(f).is_equal_to(group_opening(habit, readers, draws, f))
-  }
-}
-
 spec fn is_only_at(spread: Spread, frequency: Int) -> Bool {
   every f, part in spread.parts { f == frequency or part.value() == 0 }
 }
 
 fn opens_of_nobody(most_draws: Size) -> List<Spread> {
   claim result.size == most_draws + 1 and is_table_of(result, 0)
+  claim every spread in result {
+    every part in spread.parts { part.value() == 0 }
+  }
 
   opens_of_group(Habit { sent: 1, opened: 0 }, 0, most_draws)
 }
@@ -174,6 +229,8 @@ fn added(a: [Spread], b: [Spread]) -> List<Spread> {
     sum.readers == a[i].readers + b[i].readers
       and sum.parts.size == max(a[i].parts.size, b[i].parts.size)
   }
+
+  claim are_sums_of(result, a, b)
 
   List.filled_by(a.size, draws => a[draws].plus(b[draws]))
 }

@@ -2,10 +2,68 @@
 // shares nothing with the code that works the forecast out.
 part proofs/model
 
-pub spec fn factorial(n: Int) -> Int {
+import ./history { Habit }
+import ./percent { Percent, certain }
+import ./ratio { Ratio }
+import ./spread { Spread }
+
+// A habit, and how many readers have it.
+pub type Group = MapEntry<Habit, Int>
+
+// The spread has just the expected readers at each frequency.
+pub spec fn is_exact(spread: Spread, groups: [Group], chances: [Percent]) -> Bool {
+  spread.parts.size == chances.size + 1 and every times in 0..=chances.size {
+    spread.at(times).is_equal_to(expected_readers(groups, chances, times))
+  }
+}
+
+// Adds up every reader's chance of seeing the sponsor just this many times.
+pub spec fn expected_readers(groups: [Group], chances: [Percent], times: Int) -> Ratio {
+  longest = longest_record(groups)
+  Ratio {
+    top: groups.sum(
+      group => weight(group, longest)
+        * ways_to_see(group.key.opened, group.key.sent - group.key.opened, chances, 0, times)
+    ),
+    bottom: factorial(longest) * all_ways_to_notice(chances.size),
+  }
+}
+
+// A reader's cases are counted out of the orders of their own issues. This scales them to those of
+// the longest record, so that groups can be added up.
+pub spec fn weight(group: Group, longest: Int) -> Int {
+  group.value * (factorial(longest) / factorial(group.key.sent))
+}
+
+pub spec fn longest_record(groups: [Group]) -> Int {
+  claim every group in groups { group.key.sent <= result }
+  claim result == 0 or any group in groups { group.key.sent == result }
+  claim 0 <= result <= Int.max_value()
+
+  group = groups.last() else return 0
+  max(longest_record(groups[..groups.size - 1]), group.key.sent)
+}
+
+// Each placement is noticed in `chance.units` of `certain.units` cases.
+pub spec fn all_ways_to_notice(placements: Int) -> Int {
   claim result > 0
 
-  if n <= 0 { 1 } else { n * factorial(n - 1) }
+  if placements <= 0 { 1 } else { certain.units * all_ways_to_notice(placements - 1) }
+}
+
+// Counts the cases in which a reader sees the sponsor just `times` times, if they'd notice
+// `noticed` placements besides these. Each one that they'd notice takes the next of their issues.
+pub spec fn ways_to_see(
+  opened: Int,
+  ignored: Int,
+  chances: [Percent],
+  noticed: Int,
+  times: Int,
+) -> Int {
+  chance = chances.last() else return ways_to_open(opened, ignored, noticed, times)
+  rest = chances[..chances.size - 1]
+  chance.units * ways_to_see(opened, ignored, rest, noticed + 1, times)
+    + (certain.units - chance.units) * ways_to_see(opened, ignored, rest, noticed, times)
 }
 
 // Of all the orders of a reader's issues, counts those in which the first `draws` have `opens`
@@ -27,4 +85,10 @@ pub spec fn ways_to_open(opened: Int, ignored: Int, draws: Int, opens: Int) -> I
 
   opened * ways_to_open(opened - 1, ignored, draws - 1, opens - 1)
     + ignored * ways_to_open(opened, ignored - 1, draws - 1, opens)
+}
+
+pub spec fn factorial(n: Int) -> Int {
+  claim result > 0
+
+  if n <= 0 { 1 } else { n * factorial(n - 1) }
 }

@@ -2,6 +2,7 @@
 import ./forecast { Forecaster }
 import ./fraction { Fraction }
 import ./history { History }
+import ./model { is_exact }
 import ./percent { Percent }
 import ./spread { Spread }
 
@@ -20,6 +21,10 @@ pub fn forecast_offers(history: History, packages: [Package]) -> List<Offer> {
   claim result.size == packages.size
   claim every i, offer in result {
     offer.package == packages[i] and offer.exposures.readers == history.audience
+  }
+
+  claim every i, offer in result {
+    is_exact(offer.exposures, history.groups.entry_list(), packages[i].chances)
   }
 
   longest = packages.map(package => package.chances.size).max() else return []

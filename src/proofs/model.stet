@@ -79,3 +79,132 @@ pub proof fn one_more_draw(
     full_round_opens_all(opened, ignored, opens - 1)
   }
 }
+
+pub proof fn factorials_divide(small: Int, large: Int) {
+  require small <= large
+  decreases large - small
+  claim factorial(large) / factorial(small) * factorial(small) == factorial(large)
+  claim factorial(large) / factorial(small) > 0
+
+  if small < large {
+    factorials_divide(small, large - 1)
+    index_splits(max(large, 1) * (factorial(large - 1) / factorial(small)), 0, factorial(small))
+  }
+}
+
+// The code works out apart how many placements are noticed, and how many of that many issues the
+// audience opens. The rest of this file shows that this comes to the same thing.
+pub spec fn ways_to_notice(chances: [Percent], noticed: Int) -> Int {
+  claim if noticed < 0 or noticed > chances.size { result == 0 }
+
+  chance = chances.last() else return Int(noticed == 0)
+  rest = chances[..chances.size - 1]
+  chance.units * ways_to_notice(rest, noticed - 1)
+    + (certain.units - chance.units) * ways_to_notice(rest, noticed)
+}
+
+pub spec fn all_ways_to_open(groups: [Group], longest: Int, draws: Int, opens: Int) -> Int {
+  groups.sum(
+    group => weight(group, longest)
+      * ways_to_open(group.key.opened, group.key.sent - group.key.opened, draws, opens)
+  )
+}
+
+spec fn all_ways_to_see(
+  groups: [Group],
+  longest: Int,
+  chances: [Percent],
+  noticed: Int,
+  times: Int,
+) -> Int {
+  groups.sum(
+    group => weight(group, longest)
+      * ways_to_see(group.key.opened, group.key.sent - group.key.opened, chances, noticed, times)
+  )
+}
+
+// Adds up the cases in which fewer than `limit` of these placements are noticed.
+pub spec fn ways_by_noticing(
+  groups: [Group],
+  longest: Int,
+  chances: [Percent],
+  noticed: Int,
+  times: Int,
+  limit: Int,
+) -> Int {
+  decreases limit
+
+  if limit <= 0 { return 0 }
+  ways_by_noticing(groups, longest, chances, noticed, times, limit - 1)
+    + ways_to_notice(chances, limit - 1) * all_ways_to_open(
+      groups,
+      longest,
+      noticed + limit - 1,
+      times,
+    )
+}
+
+proof fn split_seeing(groups: [Group], longest: Int, chances: [Percent], noticed: Int, times: Int) {
+  require chances.size > 0
+  decreases groups.size
+
+  spec chance = chances[chances.size - 1]
+  spec rest = chances[..chances.size - 1]
+  claim all_ways_to_see(groups, longest, chances, noticed, times)
+    == chance.units * all_ways_to_see(groups, longest, rest, noticed + 1, times)
+      + (certain.units - chance.units) * all_ways_to_see(groups, longest, rest, noticed, times)
+
+  if groups.size > 0 {
+    split_seeing(groups[..groups.size - 1], longest, chances, noticed, times)
+  }
+}
+
+proof fn split_noticing(
+  groups: [Group],
+  longest: Int,
+  chances: [Percent],
+  noticed: Int,
+  times: Int,
+  limit: Int,
+) {
+  require chances.size > 0
+  decreases limit
+
+  spec chance = chances[chances.size - 1]
+  spec rest = chances[..chances.size - 1]
+  claim ways_by_noticing(groups, longest, chances, noticed, times, limit)
+    == chance.units * ways_by_noticing(groups, longest, rest, noticed + 1, times, limit - 1)
+      + (certain.units - chance.units) * ways_by_noticing(
+        groups, longest, rest, noticed, times, limit,
+      )
+
+  if limit > 0 {
+    split_noticing(groups, longest, chances, noticed, times, limit - 1)
+  }
+}
+
+proof fn noticing_comes_first(
+  groups: [Group],
+  longest: Int,
+  chances: [Percent],
+  noticed: Int,
+  times: Int,
+) {
+  decreases chances.size
+  claim ways_by_noticing(groups, longest, chances, noticed, times, chances.size + 1)
+    == all_ways_to_see(groups, longest, chances, noticed, times)
+
+  if chances.size > 0 {
+    split_seeing(groups, longest, chances, noticed, times)
+    split_noticing(groups, longest, chances, noticed, times, chances.size + 1)
+    noticing_comes_first(groups, longest, chances[..chances.size - 1], noticed + 1, times)
+    noticing_comes_first(groups, longest, chances[..chances.size - 1], noticed, times)
+  }
+}
+
+pub proof fn expected_by_noticing(groups: [Group], chances: [Percent], times: Int) {
+  claim expected_readers(groups, chances, times).top
+    == ways_by_noticing(groups, longest_record(groups), chances, 0, times, chances.size + 1)
+
+  noticing_comes_first(groups, longest_record(groups), chances, 0, times)
+}
