@@ -87,6 +87,45 @@ pub spec fn ways_to_open(opened: Int, ignored: Int, draws: Int, opens: Int) -> I
     + ignored * ways_to_open(opened, ignored - 1, draws - 1, opens)
 }
 
+// Counts the same cases as SPEC.md words it: each placement is given a different issue, whether
+// it's noticed or not, and is seen if that issue was opened and the placement is noticed.
+pub spec fn ways_with_own_issues(opened: Int, ignored: Int, chances: [Percent], times: Int) -> Int {
+  if opened < 0 or ignored < 0 { return 0 }
+  chance = chances.last() else return if times == 0 { factorial(opened + ignored) } else { 0 }
+  rest = chances[..chances.size - 1]
+  seen = chance.units * ways_with_own_issues(opened - 1, ignored, rest, times - 1)
+  missed = (certain.units - chance.units) * ways_with_own_issues(opened - 1, ignored, rest, times)
+  unopened = certain.units * ways_with_own_issues(opened, ignored - 1, rest, times)
+  opened * (seen + missed) + ignored * unopened
+}
+
+// For a reader who has issues enough, the model is a random choice of distinct past issues.
+pub proof fn each_placement_has_its_own_issue(
+  opened: Int,
+  ignored: Int,
+  chances: [Percent],
+  times: Int,
+) {
+  require opened >= 0, ignored >= 0, chances.size <= opened + ignored
+  decreases chances.size
+  claim ways_to_see(opened, ignored, chances, 0, times)
+    == ways_with_own_issues(opened, ignored, chances, times)
+
+  if chances.size > 0 {
+    rest = chances[..chances.size - 1]
+    first_issue_is_noticed(opened, ignored, rest, 0, times)
+    first_issue_is_wasted(opened, ignored, rest, 0, times)
+    if opened > 0 {
+      each_placement_has_its_own_issue(opened - 1, ignored, rest, times - 1)
+      each_placement_has_its_own_issue(opened - 1, ignored, rest, times)
+    }
+
+    if ignored > 0 {
+      each_placement_has_its_own_issue(opened, ignored - 1, rest, times)
+    }
+  }
+}
+
 pub spec fn factorial(n: Int) -> Int {
   claim result > 0
 

@@ -80,6 +80,65 @@ pub proof fn one_more_draw(
   }
 }
 
+// Setting an issue aside unseen doesn't change the odds for those that are drawn after it.
+proof fn first_issue_is_skipped(opened: Int, ignored: Int, draws: Int, opens: Int) {
+  require opened >= 0, ignored >= 0, 0 <= draws < opened + ignored
+  decreases draws
+  claim ways_to_open(opened, ignored, draws, opens)
+    == opened * ways_to_open(opened - 1, ignored, draws, opens)
+      + ignored * ways_to_open(opened, ignored - 1, draws, opens)
+
+  if draws > 0 {
+    if opened > 0 {
+      first_issue_is_skipped(opened - 1, ignored, draws - 1, opens - 1)
+    }
+
+    if ignored > 0 {
+      first_issue_is_skipped(opened, ignored - 1, draws - 1, opens)
+    }
+  }
+}
+
+proof fn first_issue_is_wasted(
+  opened: Int,
+  ignored: Int,
+  chances: [Percent],
+  noticed: Int,
+  times: Int,
+) {
+  require opened >= 0, ignored >= 0, noticed >= 0, noticed + chances.size < opened + ignored
+  decreases chances.size
+  claim ways_to_see(opened, ignored, chances, noticed, times)
+    == opened * ways_to_see(opened - 1, ignored, chances, noticed, times)
+      + ignored * ways_to_see(opened, ignored - 1, chances, noticed, times)
+
+  if chances.size == 0 {
+    first_issue_is_skipped(opened, ignored, noticed, times)
+  } else {
+    first_issue_is_wasted(opened, ignored, chances[..chances.size - 1], noticed + 1, times)
+    first_issue_is_wasted(opened, ignored, chances[..chances.size - 1], noticed, times)
+  }
+}
+
+proof fn first_issue_is_noticed(
+  opened: Int,
+  ignored: Int,
+  chances: [Percent],
+  noticed: Int,
+  times: Int,
+) {
+  require opened >= 0, ignored >= 0, noticed >= 0, noticed + chances.size < opened + ignored
+  decreases chances.size
+  claim ways_to_see(opened, ignored, chances, noticed + 1, times)
+    == opened * ways_to_see(opened - 1, ignored, chances, noticed, times - 1)
+      + ignored * ways_to_see(opened, ignored - 1, chances, noticed, times)
+
+  if chances.size > 0 {
+    first_issue_is_noticed(opened, ignored, chances[..chances.size - 1], noticed + 1, times)
+    first_issue_is_noticed(opened, ignored, chances[..chances.size - 1], noticed, times)
+  }
+}
+
 pub proof fn factorials_divide(small: Int, large: Int) {
   require small <= large
   decreases large - small
