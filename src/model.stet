@@ -2,7 +2,7 @@
 // shares nothing with the code that works the forecast out.
 part proofs/model
 
-import ./history { Habit }
+import ./history { Habit, History }
 import ./percent { Percent, certain }
 import ./ratio { Ratio }
 import ./spread { Spread }
@@ -124,6 +124,26 @@ pub proof fn each_placement_has_its_own_issue(
       each_placement_has_its_own_issue(opened, ignored - 1, rest, times)
     }
   }
+}
+
+// A package's figures depend only on how many readers have each habit, and so not on the order of
+// the readers, or on how many issues were sent before they subscribed.
+pub proof fn only_habits_matter(
+  a: History,
+  b: History,
+  chances: [Percent],
+  from_a: Spread,
+  from_b: Spread,
+) {
+  require every habit: Habit { a.readers_with(habit) == b.readers_with(habit) }
+  require is_exact(from_a, a.groups.entry_list(), chances)
+  require is_exact(from_b, b.groups.entry_list(), chances)
+  claim every times in 0..=chances.size { from_a.at(times).is_equal_to(from_b.at(times)) }
+
+  prove a.groups == b.groups
+
+  permutation_of_equal_maps(a.groups, b.groups)
+  order_of_groups_is_ignored(from_a, from_b, a.groups.entry_list(), b.groups.entry_list(), chances)
 }
 
 pub spec fn factorial(n: Int) -> Int {

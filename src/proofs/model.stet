@@ -267,3 +267,28 @@ pub proof fn expected_by_noticing(groups: [Group], chances: [Percent], times: In
 
   noticing_comes_first(groups, longest_record(groups), chances, 0, times)
 }
+
+proof fn order_of_groups_is_ignored(
+  a: Spread,
+  b: Spread,
+  a_groups: [Group],
+  b_groups: [Group],
+  chances: [Percent],
+) {
+  require is_permutation(a_groups, b_groups),
+    is_exact(a, a_groups, chances),
+    is_exact(b, b_groups, chances)
+  claim every times in 0..=chances.size { a.at(times).is_equal_to(b.at(times)) }
+
+  longest = longest_record(a_groups)
+  prove longest_record(b_groups) == longest
+  prove every times in 0..=chances.size { a.at(times).is_equal_to(b.at(times)) } by {
+    permutation_sum(
+      a_groups,
+      b_groups,
+      group => weight(group, longest)
+        * ways_to_see(group.key.opened, group.key.sent - group.key.opened, chances, 0, times),
+    )
+    ratio.equal_in_turn(a.at(times), expected_readers(a_groups, chances, times), b.at(times))
+  }
+}
