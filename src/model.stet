@@ -5,7 +5,7 @@ part proofs/model
 import ./history { Habit, History }
 import ./percent { Percent, certain }
 import ./ratio { Ratio }
-import ./spread { Spread }
+import ./spread { Spread, total }
 
 // A habit, and how many readers have it.
 pub type Group = MapEntry<Habit, Int>
@@ -144,6 +144,28 @@ pub proof fn only_habits_matter(
 
   permutation_of_equal_maps(a.groups, b.groups)
   order_of_groups_is_ignored(from_a, from_b, a.groups.entry_list(), b.groups.entry_list(), chances)
+}
+
+// Wherever it goes in the package, and even if it makes a reader's issues be reused.
+pub proof fn another_placement_never_lowers_reach(
+  history: History,
+  chances: [Percent],
+  added_at: Size,
+  without: Spread,
+  whole: Spread,
+) {
+  require added_at < chances.size, without.readers == whole.readers
+  require is_exact(whole, history.groups.entry_list(), chances)
+  require is_exact(without, history.groups.entry_list(), chances.without(added_at))
+  claim whole.at_least(1).is_at_least(without.at_least(1))
+
+  fewer_are_unreached(history.groups.entry_list(), chances, added_at)
+  reach_is_the_rest(
+    whole,
+    without,
+    expected_readers(history.groups.entry_list(), chances, 0),
+    expected_readers(history.groups.entry_list(), chances.without(added_at), 0),
+  )
 }
 
 pub spec fn factorial(n: Int) -> Int {

@@ -6,6 +6,10 @@ pub spec fn Ratio.is_equal_to(self, other: Ratio) -> Bool {
   @top * other.bottom == other.top * @bottom
 }
 
+pub spec fn Ratio.is_at_most(self, other: Ratio) -> Bool {
+  @top * other.bottom <= other.top * @bottom
+}
+
 pub spec fn Ratio.plus(self, other: Ratio) -> Ratio {
   Ratio { top: @top * other.bottom + other.top * @bottom, bottom: @bottom * other.bottom }
 }

@@ -292,3 +292,100 @@ proof fn order_of_groups_is_ignored(
     ratio.equal_in_turn(a.at(times), expected_readers(a_groups, chances, times), b.at(times))
   }
 }
+
+proof fn more_draws_miss_less(opened: Int, ignored: Int, draws: Int) {
+  require draws >= 0
+  decreases draws
+  claim ways_to_open(opened, ignored, draws + 1, 0) <= ways_to_open(opened, ignored, draws, 0)
+
+  sent = opened + ignored
+  if opened >= 0 and ignored >= 0 and sent > 0 {
+    if draws < sent {
+      split_by_last_draw(opened, ignored, draws, 0)
+      opens_are_at_most_draws(opened, ignored, draws, -1)
+    } else {
+      full_round_opens_all(opened, ignored, 0)
+      if opened == 0 {
+        more_draws_miss_less(opened, ignored, draws - sent)
+      } else {
+        opens_are_at_most_draws(opened, ignored, draws + 1 - sent, -opened)
+      }
+    }
+  }
+}
+
+proof fn more_noticed_miss_less(opened: Int, ignored: Int, chances: [Percent], noticed: Int) {
+  require noticed >= 0
+  decreases chances.size
+  claim ways_to_see(opened, ignored, chances, noticed + 1, 0)
+    <= ways_to_see(opened, ignored, chances, noticed, 0)
+
+  if chances.size == 0 {
+    more_draws_miss_less(opened, ignored, noticed)
+  } else {
+    more_noticed_miss_less(opened, ignored, chances[..chances.size - 1], noticed + 1)
+    more_noticed_miss_less(opened, ignored, chances[..chances.size - 1], noticed)
+  }
+}
+
+proof fn more_placements_miss_less(
+  opened: Int,
+  ignored: Int,
+  chances: [Percent],
+  added_at: Int,
+  noticed: Int,
+) {
+  require noticed >= 0, 0 <= added_at < chances.size
+  decreases chances.size
+  claim ways_to_see(opened, ignored, chances, noticed, 0)
+    <= certain.units * ways_to_see(opened, ignored, chances.without(added_at), noticed, 0)
+
+  rest = chances[..chances.size - 1]
+  if added_at == rest.size {
+    prove chances.without(added_at) == rest
+    more_noticed_miss_less(opened, ignored, rest, noticed)
+  } else {
+    prove chances.without(added_at) == rest.without(added_at) + [chances[rest.size]]
+    more_placements_miss_less(opened, ignored, rest, added_at, noticed + 1)
+    more_placements_miss_less(opened, ignored, rest, added_at, noticed)
+  }
+}
+
+proof fn groups_miss_less(groups: [Group], longest: Int, chances: [Percent], added_at: Int) {
+  require 0 <= added_at < chances.size, every group in groups { group.value >= 0 }
+  decreases groups.size
+  claim all_ways_to_see(groups, longest, chances, 0, 0)
+    <= certain.units * all_ways_to_see(groups, longest, chances.without(added_at), 0, 0)
+
+  if groups.last() is some(group) {
+    groups_miss_less(groups[..groups.size - 1], longest, chances, added_at)
+    more_placements_miss_less(
+      group.key.opened,
+      group.key.sent - group.key.opened,
+      chances,
+      added_at,
+      0,
+    )
+    prove weight(group, longest) >= 0
+  }
+}
+
+proof fn fewer_are_unreached(groups: [Group], chances: [Percent], added_at: Int) {
+  require 0 <= added_at < chances.size, every group in groups { group.value >= 0 }
+  claim expected_readers(groups, chances, 0)
+    .is_at_most(expected_readers(groups, chances.without(added_at), 0))
+
+  groups_miss_less(groups, longest_record(groups), chances, added_at)
+}
+
+proof fn reach_is_the_rest(a: Spread, b: Spread, a_unreached: Ratio, b_unreached: Ratio) {
+  require a.readers == b.readers, a.parts.size > 0, b.parts.size > 0
+  require a.at(0).is_equal_to(a_unreached),
+    b.at(0).is_equal_to(b_unreached),
+    a_unreached.is_at_most(b_unreached)
+  claim total(a.parts[1..]) * b.scale.value() >= total(b.parts[1..]) * a.scale.value()
+
+  prove a.at(0).is_at_most(b.at(0))
+  prove total(a.parts[1..]) == a.readers * a.scale.value() - a.at(0).top
+  prove total(b.parts[1..]) == b.readers * b.scale.value() - b.at(0).top
+}
