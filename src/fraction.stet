@@ -23,6 +23,8 @@ pub fn Fraction.is_below(self, other: Fraction) -> Bool {
 
 pub fn Fraction.divided_by(self, divisor: Int) -> Fraction {
   require divisor > 0
+  claim result.numerator == @numerator
+    and result.denominator.value() == @denominator.value() * divisor
 
   Fraction { ..self, denominator: @denominator.mul_int(divisor) }
 }
@@ -53,11 +55,18 @@ pub fn Fraction.text(self) -> Text {
   "{lowest.numerator}/{lowest.denominator}"
 }
 
+fn Fraction.hundredths(self, rounding: Round) -> Integer {
+  spec exact = @numerator.value() * 100
+  spec unit = @denominator.value()
+  claim if rounding == :down { 0 <= exact - result.value() * unit < unit }
+  claim if rounding == :half_up { -unit <= 2 * (exact - result.value() * unit) < unit }
+
+  @numerator.mul_int(100).div_rounded(@denominator, rounding) else panic("a denominator isn't zero")
+}
+
 // Returns text such as "1,234.50".
 pub fn Fraction.to_two_places(self, rounding: Round) -> Text {
-  hundredths = @numerator.mul_int(100).div_rounded(@denominator, rounding)
-    else panic("a denominator isn't zero")
-  digits = hundredths.decimal().pad_start(3, '0')
+  digits = @hundredths(rounding).decimal().pad_start(3, '0')
   "{digits[..digits.size - 2]}.{digits[digits.size - 2..]}".with_commas()
 }
 

@@ -228,7 +228,15 @@ pub fn Spread.at_least(self, times: Int) -> Fraction {
 // Returns how many times the sponsor is expected to be seen in all, which counts loyal readers
 // again and again.
 pub fn Spread.sightings(self) -> Fraction {
+  claim result.numerator.value() == range_list(0, @parts.size).sum(f => f * value_at(@parts, f))
+  claim result.denominator == @scale
+
   var sum = Integer.from_int(0)
-  for times, part in @parts { sum = sum.add(part.mul_int(times)) }
+  for times, part in @parts {
+    invariant sum.value() == range_list(0, times).sum(f => f * value_at(@parts, f))
+
+    sum = sum.add(part.mul_int(times))
+  }
+
   Fraction { numerator: sum, denominator: @scale }
 }
