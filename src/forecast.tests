@@ -1,4 +1,4 @@
-import big { Integer }
+import ./formula { Reader, Readers, weeks }
 import ./fraction { Fraction }
 import ./history { Mark }
 
@@ -138,22 +138,11 @@ test "sightings average the open rate times the chances, in numbers too large fo
 }
 
 // Longer histories have too many draws to play out, so they're compared with the textbook formula.
-const weeks = 52
-
-type Weeks = Int where 0 <= it <= weeks
-data Reader { sent: Weeks, opened: Weeks } where opened <= sent
-type Readers = List<Reader> where it.size <= 4
 type Chances = List<Percent> where it.size <= 10
 
-// Each reader's record is the latest issues, and has `-` before those.
 fn long_history(readers: [Reader], issue_count: Size) -> History {
   var history = History(issue_count)
-  for index, reader in readers {
-    marks = List.filled(issue_count - reader.sent, Mark.not_sent)
-      + List.filled(reader.opened, Mark.opened)
-      + List.filled(reader.sent - reader.opened, Mark.ignored)
-    _ = history.add_reader("{index}", marks)
-  }
+  for index, reader in readers { _ = history.add_reader("{index}", reader.marks(issue_count)) }
 
   history
 }
@@ -162,53 +151,8 @@ fn long_exposures(readers: [Reader], chances: [Percent]) -> Spread {
   Forecaster(long_history(readers, weeks), chances.size).exposures(chances)
 }
 
-fn choose(items: Int, chosen: Int) -> Int {
-  if not (0 <= chosen <= items) { return 0 }
-  var ways = 1
-  for index in 0..chosen { ways = ways * (items - index) / (index + 1) }
-  ways
-}
-
-// The hypergeometric formula, for the draws that are left once each full round has been counted.
-fn chance_of_opening(reader: Reader, draws: Int, opens: Int) -> Fraction {
-  last_draws = draws % reader.sent
-  last_opens = opens - draws / reader.sent * reader.opened
-  Fraction(
-    choose(reader.opened, last_opens)
-      * choose(reader.sent - reader.opened, last_draws - last_opens),
-    choose(reader.sent, last_draws),
-  )
-}
-
-// Returns the coefficients of the product of (1 - chance) + chance * x, in a Percent's units.
-fn noticing_polynomial(chances: [Percent]) -> List<Integer> {
-  zero = Integer.from_int(0)
-  var terms: List<Integer> = [Integer.from_int(1)]
-  for chance in chances {
-    missed = terms.map(term => term.mul_int(certain.units - chance.units)) + [zero]
-    noticed = [zero] + terms.map(term => term.mul_int(chance.units))
-    terms = List.filled_by(missed.size, power => missed[power].add(noticed[power]))
-  }
-
-  terms
-}
-
 fn by_formula(readers: [Reader], chances: [Percent]) -> List<Text> {
-  noticing = noticing_polynomial(chances)
-  List.filled_by(chances.size + 1, times => {
-    var numerator = Integer.from_int(0), denominator = Integer.from_int(1)
-    for reader in readers.filter(reader => reader.sent > 0) {
-      for draws, weight in noticing {
-        opening = chance_of_opening(reader, draws, times)
-        numerator =
-          numerator.mul(opening.denominator).add(denominator.mul(weight).mul(opening.numerator))
-        denominator = denominator.mul(opening.denominator)
-      }
-    }
-
-    all_noticing = Integer.from_int(certain.units).pow(chances.size)
-    Fraction { numerator, denominator: denominator.mul(all_noticing) }.text()
-  })
+  formula.frequencies(readers, chances).map(expected => expected.text())
 }
 
 test "up to a year's forecast is what the formula gives" (readers: Readers, chances: Chances) {
