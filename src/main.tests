@@ -1,6 +1,10 @@
 // These tests run the real main on a simulated machine.
+import big { Integer }
 import tasks
 import server/scenarios { CommandResult, run_command, start_command, write_file }
+import ./formula { Reader, Readers, plus, weeks }
+import ./fraction { Fraction }
+import ./percent { Percent }
 
 const history_csv = """
   reader,Jan 1,Jan 8,Jan 15
@@ -164,5 +168,146 @@ test "a reader that goes away ends the tool with 141" with scenarios {
     process = start_command("history packages")
     process.close_output()
     expect process.wait_for_exit(1m) == 141
+  })
+}
+
+// The proofs stop at the figures. What follows checks that each is printed in its place and rounded
+// the right way, by working out the whole output from the formula.
+type Cents = Int where 150 <= it <= 152  // So few prices make ties common.
+type Placements = List<Percent> where 1 <= it.size <= 5
+data Deal { cents: Cents, chances: Placements }
+type Deals = List<Deal> where 1 <= it.size <= 4
+type Share = Int where 0 <= it <= 100
+type GoalTimes = Int where 1 <= it <= 3
+
+fn history_file(readers: [Reader]) -> Text {
+  var text = "reader,{List.filled_by(weeks, week => "week {week}").join(",")}\n"
+  for id, reader in readers {
+    text += "{id},{reader.marks(weeks).map(mark => mark.symbol).join(",")}\n"
+  }
+
+  text
+}
+
+fn packages_file(deals: [Deal]) -> Text {
+  var text = "package,price,placements\n"
+  for at, deal in deals {
+    text += "P{at},{places(deal.cents)},{deal.chances.map(chance => "{chance.text()}%").join(" ")}\n"
+  }
+
+  text
+}
+
+fn places(hundredths: Int) -> Text { "{hundredths / 100}.{(hundredths % 100).zero_pad(2)}" }
+
+fn quotient(dividend: Integer, divisor: Integer) -> Integer {
+  (dividend.div_rem_floor(divisor) else panic("the divisor is zero")).quotient
+}
+
+// Returns `figure * times / over`, rounded down.
+fn scaled(figure: Fraction, times: Int, over: Int = 1) -> Int {
+  quotient(figure.numerator.mul_int(times), figure.denominator.mul_int(over)).to_int()
+    else panic("too large")
+}
+
+// Returns the readers at or above each frequency, and then some zeros.
+fn tails(readers: [Reader], deal: Deal) -> List<Fraction> {
+  var sums = List.filled(deal.chances.size + 4, Fraction(0))
+  for times, exactly in reverse formula.frequencies(readers, deal.chances) {
+    sums[times] = plus(sums[times + 1], exactly).in_lowest_terms()
+  }
+
+  sums
+}
+
+fn expected_table(readers: [Reader], name: Str, deal: Deal, at_least: [Fraction]) -> Text {
+  size = deal.chances.size
+  audience = readers.count(reader => reader.sent > 0)
+  counts = at_least.map(figure => scaled(figure, 100))
+  odds = at_least.map(figure => scaled(figure, 100 * 100, audience))
+  var text = "{name}: {size.with_noun("placement", "placements")} for {places(deal.cents)}\n"
+  text += "Times seen Readers Odds At least this often Odds\n"
+  for times in 0..=size {
+    text += "{times} {places(counts[times] - counts[times + 1])} {places(odds[times] - odds[times + 1])}%"
+    text += " {places(counts[times])} {places(odds[times])}%\n"
+  }
+
+  reused = readers.count(reader => 0 < reader.sent < size)
+  if reused > 0 {
+    text += "Issues were reused for {reused.with_noun("reader", "readers")} sent fewer than {size}.\n"
+  }
+
+  text
+}
+
+fn expected_comparison(name: Str, deal: Deal, at_least: [Fraction]) -> Text {
+  var sightings = Fraction(0)
+  for figure in at_least[1..] { sightings = plus(sightings, figure) }
+  reach = at_least[1]
+  rate = if reach.numerator.is_zero() {
+    "-"
+  } else {
+    doubled = reach.denominator.mul_int(2 * 1000 * deal.cents)
+    cents = quotient(doubled.add(reach.numerator), reach.numerator.mul_int(2)).decimal()
+    "{cents[..cents.size - 2]}.{cents[cents.size - 2..]}"
+  }
+
+  "{name} {places(deal.cents)} {places(scaled(sightings, 100))} {places(scaled(reach, 100))} {rate}\n"
+}
+
+fn expected_run(readers: [Reader], deals: [Deal], share: Share, times: GoalTimes) -> CommandResult {
+  audience = readers.count(reader => reader.sent > 0)
+  left_out = readers.size - audience
+  var text = "Audience: {audience.with_noun("reader", "readers")} from a history of 52 issues\n"
+  if left_out > 0 {
+    text += "Left out: {left_out.with_noun("reader", "readers")} with no issues sent yet\n"
+  }
+
+  figures = deals.map(deal => tails(readers, deal))
+  for at, deal in deals {
+    text += "\n" + expected_table(readers, "P{at}", deal, figures[at])
+  }
+
+  text += "\nPackage Price Sightings Readers reached Per 1000 reached\n"
+  for at, deal in deals { text += expected_comparison("P{at}", deal, figures[at]) }
+
+  how_often = if times == 1 { "once" } else { "{times} times" }
+  text += "\nGoal: seen at least {how_often} by {share}% of the audience on average\n"
+  text += "Package Price Readers Meets the goal\n"
+  var enough = List<Int>()
+  for at, deal in deals {
+    is_met = scaled(figures[at][times], 100, audience) >= share
+    if is_met { enough.push(at) }
+    text += "P{at} {places(deal.cents)} {places(scaled(figures[at][times], 100))} {if is_met { "yes" } else { "no" }}\n"
+  }
+
+  // Both sorts are stable, so price decides first, then readers, and then the order listed.
+  enough.sort_with((a, b) => figures[b][times].is_below(figures[a][times]))
+  enough.sort_by(at => deals[at].cents)
+  best = enough.first()
+    else return CommandResult { exit_code: 1, stdout: "{text}\nNo package meets the goal.\n" }
+  CommandResult {
+    stdout: "{text}\nCheapest package that meets the goal: P{best} for {places(deals[best].cents)}\n",
+  }
+}
+
+// The examples above check the commas and the spacing.
+fn without_layout(text: Str) -> Text {
+  text.replace(",", "").split('\n').map(line => line.words().list().join(" ")).join("\n")
+}
+
+test "the whole output is what the formula gives" (
+  others: Readers,
+  deals: Deals,
+  share: Share,
+  times: GoalTimes,
+) with scenarios {
+  readers = others + [Reader { sent: 3, opened: 2 }]
+  with_tool(() => {
+    write_file("history", history_file(readers))
+    write_file("packages", packages_file(deals))
+    ran = run_command("history packages --goal {share}% --times {times}")
+    expect CommandResult { ..ran, stdout: without_layout(ran.stdout) }
+      == expected_run(readers, deals, share, times)
   })
 }
