@@ -26,5 +26,11 @@ expect_text out '2     2.00  66.66%'
 expect_exit 2 "$PROGRAM" missing packages.csv
 expect_text err 'no such file or folder'
 
+# A report that couldn't be written isn't a success.
+if [ -w /dev/full ]; then
+  expect_exit 3 sh -c '"$PROGRAM" history.csv packages.csv > /dev/full'
+  expect_text err 'the output is incomplete'
+fi
+
 expect_exit 0 "$PROGRAM" --help
 expect_text out usage
