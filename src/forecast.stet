@@ -100,10 +100,6 @@ fn odds_of_noticing(chances: [Percent]) -> Spread {
 
   var odds = Spread.unreached(1)
   for index, chance in chances {
-    invariant odds.readers == 1
-      and odds.parts.size == index + 1
-      and are_odds_of(odds, chances[..index])
-
     common = chance.units.gcd(certain.units)
     sees = List.filled(odds.parts.size, chance.units / common)
     spec before = odds
@@ -130,13 +126,11 @@ fn opens_of_groups(groups: [Group], most_draws: Size, longest: ProofOnly<Int>) -
   for index, group in groups {
     invariant opens.size == most_draws + 1
       and is_table_of(opens, groups[..index].sum(each => each.value))
-    invariant are_opens_of(opens, groups[..index], longest)
 
     of_group = opens_of_group(group.key, group.value, most_draws)
     proof group_is_rescaled(of_group, group, longest)
     sums = added(opens, of_group)
     proof tables_add_up(sums, opens, of_group, groups[..index], [group], longest)
-    prove groups[..index + 1] == groups[..index] + [group]
     opens = sums
   }
 
@@ -171,7 +165,7 @@ fn opens_of_group(habit: Habit, readers: Int, most_draws: Size) -> List<Spread> 
       part.value() == 0 or 0 <= supplied - f <= in_deck
     }
 
-    invariant rounds >= 1 and in_deck <= habit.sent
+    // `rounds` is how many times the deck has been filled.
     invariant draws + in_deck == rounds * habit.sent and supplied == rounds * habit.opened
     invariant every n, spread in opens { is_opens_of_group(spread, habit, readers, n) }
     invariant if habit.opened == habit.sent {

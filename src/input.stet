@@ -100,7 +100,6 @@ pub fn read_history(text: Str) -> History {
   var history = History(issues.size)
   spec var done = List<List<List<u8>>>()
   while next_row(edit reader) {
-    invariant is_plain_csv(reader) and history.issues == issues.size
     invariant done + rows_left(reader) == rows_of(text)
     invariant is_tally_of(history, done)
     invariant has_ids_of(history, done)

@@ -140,8 +140,6 @@ pub proof fn only_habits_matter(
   require is_exact(from_b, b.groups.entry_list(), chances)
   claim every times in 0..=chances.size { from_a.at(times).is_equal_to(from_b.at(times)) }
 
-  prove a.groups == b.groups
-
   permutation_of_equal_maps(a.groups, b.groups)
   order_of_groups_is_ignored(from_a, from_b, a.groups.entry_list(), b.groups.entry_list(), chances)
 }

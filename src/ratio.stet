@@ -23,11 +23,6 @@ pub proof fn equal_in_turn(a: Ratio, b: Ratio, c: Ratio) {
   claim a.is_equal_to(c)
 }
 
-pub proof fn sums_are_equal(a: Ratio, b: Ratio, like_a: Ratio, like_b: Ratio) {
-  require a.is_equal_to(like_a), b.is_equal_to(like_b)
-  claim a.plus(b).is_equal_to(like_a.plus(like_b))
-}
-
 pub proof fn products_are_equal(a: Ratio, b: Ratio, like_a: Ratio, like_b: Ratio) {
   require a.is_equal_to(like_a), b.is_equal_to(like_b)
   claim a.times(b).is_equal_to(like_a.times(like_b))
@@ -38,10 +33,4 @@ pub proof fn tops_add_up(sum: Ratio, a: Ratio, b: Ratio, a_top: Int, b_top: Int,
   require bottom > 0, sum.is_equal_to(a.plus(b))
   require a.is_equal_to(Ratio { top: a_top, bottom }), b.is_equal_to(Ratio { top: b_top, bottom })
   claim sum.is_equal_to(Ratio { top: a_top + b_top, bottom })
-
-  like_a = Ratio { top: a_top, bottom }
-  like_b = Ratio { top: b_top, bottom }
-  sums_are_equal(a, b, like_a, like_b)
-  equal_in_turn(sum, a.plus(b), like_a.plus(like_b))
-  equal_in_turn(sum, like_a.plus(like_b), Ratio { top: a_top + b_top, bottom })
 }

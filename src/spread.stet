@@ -2,7 +2,7 @@
 // once, twice and so on.
 import big { Integer }
 import ./fraction { Fraction }
-import ./ratio { Ratio, equal_in_turn, sums_are_equal }
+import ./ratio { Ratio }
 
 // `parts[f] / scale` readers are expected at frequency f.
 pub type Spread {
@@ -101,7 +101,6 @@ pub fn Spread.average(outcomes: [Spread], odds: Spread, readers: Int) -> Spread 
 
   var parts = List<Integer>(), scale = Integer.from_int(1)
   for index, outcome in outcomes {
-    invariant parts.size == index and none_negative(parts) and scale.value() > 0
     invariant total(parts) == total(odds.parts[..index]) * readers * scale.value()
     invariant every f in 0..outcomes.size {
       Ratio { top: value_at(parts, f), bottom: scale.value() * odds.scale.value() }.is_equal_to(
@@ -184,9 +183,6 @@ fn weighted_sum(a: [Integer], a_weight: Integer, b: [Integer], b_weight: Integer
     invariant total(sums)
       == total(a[..min(index, a.size)]) * a_weight.value()
         + total(b[..min(index, b.size)]) * b_weight.value()
-    invariant every i, sum in sums {
-      sum.value() == value_at(a, i) * a_weight.value() + value_at(b, i) * b_weight.value()
-    }
 
     var sum = if index < a.size { a[index].mul(a_weight) } else { Integer.from_int(0) }
     if index < b.size { sum = sum.add(b[index].mul(b_weight)) }

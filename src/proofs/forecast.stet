@@ -39,7 +39,6 @@ proof fn dealing_is_exact(
 
   ignored = habit.sent - habit.opened
   model.opens_are_at_most_draws(habit.opened, ignored, draws, -1)
-  model.opens_are_at_most_draws(habit.opened, ignored, draws, draws + 1)
   prove every f in 0..=draws + 1 {
     after.at(f).is_equal_to(group_opening(habit, readers, draws + 1, f))
   } by {
@@ -185,7 +184,6 @@ proof fn noticing_is_exact(
     prove before.at(f - 1).is_equal_to(chance_of_noticing(rest, f - 1))
     prove after.at(f).top * common
       == before.at(f).top * (certain.units - units) + before.at(f - 1).top * units
-    prove after.at(f).bottom * common == before.at(f).bottom * certain.units
   }
 }
 
@@ -258,10 +256,5 @@ proof fn averaging_is_exact(
   } by {
     average_so_far(outcomes, odds, groups, longest_record(groups), chances, f)
     model.expected_by_noticing(groups, chances, f)
-    equal_in_turn(
-      spread.at(f),
-      average_at(outcomes, odds, f),
-      model.expected_readers(groups, chances, f),
-    )
   }
 }

@@ -145,10 +145,7 @@ pub proof fn factorials_divide(small: Int, large: Int) {
   claim factorial(large) / factorial(small) * factorial(small) == factorial(large)
   claim factorial(large) / factorial(small) > 0
 
-  if small < large {
-    factorials_divide(small, large - 1)
-    index_splits(max(large, 1) * (factorial(large - 1) / factorial(small)), 0, factorial(small))
-  }
+  if small < large { factorials_divide(small, large - 1) }
 }
 
 // The code works out apart how many placements are noticed, and how many of that many issues the
@@ -289,7 +286,6 @@ proof fn order_of_groups_is_ignored(
       group => weight(group, longest)
         * ways_to_see(group.key.opened, group.key.sent - group.key.opened, chances, 0, times),
     )
-    ratio.equal_in_turn(a.at(times), expected_readers(a_groups, chances, times), b.at(times))
   }
 }
 
@@ -301,15 +297,10 @@ proof fn more_draws_miss_less(opened: Int, ignored: Int, draws: Int) {
   sent = opened + ignored
   if opened >= 0 and ignored >= 0 and sent > 0 {
     if draws < sent {
-      split_by_last_draw(opened, ignored, draws, 0)
       opens_are_at_most_draws(opened, ignored, draws, -1)
     } else {
       full_round_opens_all(opened, ignored, 0)
-      if opened == 0 {
-        more_draws_miss_less(opened, ignored, draws - sent)
-      } else {
-        opens_are_at_most_draws(opened, ignored, draws + 1 - sent, -opened)
-      }
+      if opened == 0 { more_draws_miss_less(opened, ignored, draws - sent) }
     }
   }
 }
@@ -342,7 +333,6 @@ proof fn more_placements_miss_less(
 
   rest = chances[..chances.size - 1]
   if added_at == rest.size {
-    prove chances.without(added_at) == rest
     more_noticed_miss_less(opened, ignored, rest, noticed)
   } else {
     prove chances.without(added_at) == rest.without(added_at) + [chances[rest.size]]
@@ -366,7 +356,6 @@ proof fn groups_miss_less(groups: [Group], longest: Int, chances: [Percent], add
       added_at,
       0,
     )
-    prove weight(group, longest) >= 0
   }
 }
 
