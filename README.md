@@ -57,13 +57,25 @@ Readers who were sent as many issues, and opened as many, form a group. A packag
 A million readers of 52 issues take about a second and 170 MB. Long histories with long packages are slower: 365 issues take 2 seconds with 30 placements, and 18 with 104.
 
 ## What's proved
-- Expected readers at all frequencies, including zero, add up exactly to the audience, and none is negative. This rests on a common divisor, which is checked on every call.
-- No id is counted twice, and reach is never more than the audience.
-- The issues that a reader ignored are just those marked as not opened. Issues from before they subscribed don't change their group.
-- Rounded figures add up too. Each is within 0.01 of the exact one, and an "at least" figure is never above it.
-- The package that's chosen meets the goal, and no cheaper one does. None is chosen only if none meets it.
+These hold for any history and any packages, if the program gets as far as an answer. It isn't proved that it never panics.
+
+- **Each row counts once.** In a history that's accepted, every row has its own id, and each group has just the rows with that many `1`s and `0`s. A row with neither is left out. Reach is never more than the audience.
+- **The figures are exact.** The readers at each frequency equal a plain count of equally likely cases, which [src/model.stet](src/model.stet) defines. For a reader who has issues enough, that count is proved to be the one for a random choice of distinct issues. For one who hasn't, it follows the rule for reuse in [NOTES.md](NOTES.md).
+- **They add up.** Expected readers at all frequencies, including zero, add up exactly to the audience, and none is negative.
+- **Issues from before someone subscribed change nothing.** A `-` plays no part in a reader's group, and a package's figures depend only on its chances and on how many readers are in each group.
+- **Adding a placement never lowers reach,** wherever it goes in the package.
+- **The right package is chosen.** Every row of an accepted packages file is compared, with its own name and price. The one that's chosen meets the goal, and no cheaper one does. None is chosen only if none meets it. At the same price, more readers at the goal's frequency or above win, and then the earlier row.
+- **Rounding.** A table's rounded figures add up too. Each is within 0.01 of the exact one, and an "at least" figure is never above it. Sightings and the price per thousand are exact until they're rounded, and rounding one down, or to the nearest hundredth, gives the right number.
+
+The proofs start at the cells that Stet's CSV library finds, and stop at the numbers that are given to the report. They take that library's claims on trust, and those of Stet's big integers.
+
+## What's checked as it runs
+The big integers' greatest common divisor isn't proved, and fractions are reduced by it. So every call checks that it leaves no remainder, and panics if it does.
 
 ## What's only tested
-- That each frequency has the right number of readers. They're compared with playing out every possible draw, for every possible reader of four issues, and their average is checked for longer histories.
-- That adding a placement never lowers reach.
-- Reading the files, laying out the report, sightings, the price per thousand, and ties between packages.
+- That a valid file is accepted, and that each mistake is refused with its line.
+- Reading a price, a chance or a goal from its text, and writing out `3x35%` as three placements.
+- That the command passes the right files and options on, and its exit codes.
+- That each figure is printed in its place and rounded in the right direction, and the count of readers whose issues were reused. The whole output is compared with the textbook formula's, on generated histories of 52 issues. The layout and `--exact` have only examples.
+- That adding a placement never lowers the readers who see the sponsor at least twice, or more often.
+- That the model itself says what's meant. The forecast is compared with playing out every draw for every possible reader of four issues, and with the textbook formula for up to 52.

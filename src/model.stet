@@ -1,5 +1,5 @@
 // What the forecast has to be, in terms that only claims use. It counts equally likely cases, and
-// shares nothing with the code that works the forecast out.
+// calls none of the code that works the forecast out.
 part proofs/model
 
 import ./history { Habit, History }
