@@ -137,6 +137,14 @@ test "bad input is refused, with the file and the line" with scenarios {
   })
 }
 
+test "a package for 1.500 isn't taken to be cheaper than one for 900" with scenarios {
+  with_tool(() => {
+    write_file("euros", "package,price,placements\nSingle,900,50%\nPair,1.500,2x50%\n")
+    expect run_command("history euros --goal 1")
+      == refusal("euros, line 3: '1.500' isn't a price such as 1200 or 99.50")
+  })
+}
+
 test "a package's name can't send escapes to the terminal" with scenarios {
   with_tool(() => {
     write_file("odd", "package,price,placements\nA\u{1b}[2J,1,5%\n")
