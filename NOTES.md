@@ -20,7 +20,7 @@
 - `-` may stand anywhere, as for a paused subscription, and the order of the issues doesn't matter. Everyone who's listed and was sent an issue is in the audience, so former subscribers should be left off.
 - A reader, an issue or a package that's listed twice is refused. Spaces around a name are ignored, and case is ignored only in packages' names.
 - A history with no audience is refused, and so are a file with no packages and a package with no placements.
-- A chance needs its % sign, and may have 16 decimal places. A price has no currency sign and at most two decimal places, and may be 0.
+- A chance needs its % sign, and may have 16 decimal places. A price has no currency sign, nothing between its thousands and at most two decimal places, so `1.500` is refused. It may be 0.
 - "At least" figures, reach and sightings are rounded down. Each frequency is the difference between two "at least" figures, so it may be rounded either way. The price per thousand is rounded to the nearest cent, and is `-` if nobody is reached.
 - The exact figures decide whether a goal is met, and reaching it exactly is enough.
 - Between packages at the same price, the one with more readers at the goal's frequency or above is chosen, and then the one that's listed first.

@@ -9,7 +9,11 @@ import ./spread { Spread, total }
 pub type Money = Decimal(2)
 pub type Price = Money where it >= 0
 
-pub fn parse_price(text: Str) -> Price? { Price.of(try Money.read(text)) }
+// A third place is refused even if it's a zero, since 1.500 could mean either 1.50 or 1500.
+pub fn parse_price(text: Str) -> Price? {
+  if text.cut('.') is (_, some(places)) and places.size > 2 { return none }
+  Price.of(try Money.read(text))
+}
 
 // Each placement is in a different issue, and has its own chance of being noticed.
 pub data Package { name: Text, price: Price, chances: List<Percent> }
