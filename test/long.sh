@@ -1,23 +1,40 @@
 #!/bin/sh
-# Runs the built program, $PROGRAM, on a daily newsletter that's sponsored for a year.
+# Runs the built program, $PROGRAM, on long histories with long packages. Each takes a few seconds.
 set -eu
 
-# For each number of issues sent, there are 20 pairs of readers. The two of a pair have open rates
-# that average exactly one half.
-awk 'BEGIN {
-  printf "reader"
-  for (issue = 1; issue <= 365; issue++) printf ",day %d", issue
-  print ""
-  for (sent = 1; sent <= 365; sent++) for (step = 0; step < 40; step++) {
-    opened = step % 2 ? sent - opened : int(sent * step / 80)
-    marks = ""
-    for (age = 365; age >= 1; age--) marks = marks "," (age > sent ? "-" : age > opened ? "0" : "1")
-    print "r" (++id) marks
-  }
-}' > history.csv
-printf 'package,price,placements\nYear,100,365x35%%\n' > packages.csv
+# The history has $1 issues, and nobody was sent more than $2 of them. There are $3 packages, each of
+# $4 placements. Any other arguments are options.
+expect_answer() {
+  issues=$1 most_sent=$2 packages=$3 placements=$4
+  shape=$*
+  shift 4
 
-timeout 60 "$PROGRAM" history.csv packages.csv > out || { echo "no answer in a minute"; exit 1; }
+  # For each number of issues sent, there are 20 pairs of readers. The two of a pair have open rates
+  # that average exactly one half.
+  awk -v issues="$issues" -v most_sent="$most_sent" 'BEGIN {
+    printf "reader"
+    for (issue = 1; issue <= issues; issue++) printf ",day %d", issue
+    print ""
+    for (sent = 1; sent <= most_sent; sent++) for (step = 0; step < 40; step++) {
+      opened = step % 2 ? sent - opened : int(sent * step / 80)
+      printf "r%d", ++id
+      for (age = issues; age >= 1; age--) printf ",%s", (age > sent ? "-" : age > opened ? "0" : "1")
+      print ""
+    }
+  }' > history.csv
+  echo package,price,placements > packages.csv
+  seq "$packages" | sed "s/.*/P&,100,${placements}x35%/" >> packages.csv
 
-# Sightings are the audience, times one half, times the sum of the chances.
-grep -qE '^Year +100\.00 +932,575\.00 ' out || { echo "wrong sightings: $(tail -1 out)"; exit 1; }
+  timeout 60 "$PROGRAM" history.csv packages.csv "$@" > out ||
+    { echo "$shape: no answer in a minute"; exit 1; }
+
+  # Sightings are the audience, times one half, times the sum of the chances.
+  sightings=$((most_sent * 40 / 2 * placements * 35 / 100))
+  right=$(tr -d , < out | grep -cE "^P[0-9]+ +100\.00 +$sightings\.00 " || true)
+  [ "$right" = "$packages" ] || { echo "$shape: expected $sightings in: $(tail -1 out)"; exit 1; }
+}
+
+expect_answer 365 365 1 365          # a daily newsletter, sponsored for a year
+expect_answer 365 90 1 365 --exact   # a young list, so that everyone's issues are reused
+expect_answer 730 730 1 91           # a history that's much longer than the package
+expect_answer 104 104 500 104        # many packages
