@@ -54,7 +54,7 @@ A package has a name, a price, and each placement's chance of being noticed by s
 ## How it counts
 Readers who were sent as many issues, and opened as many, form a group. A package's placements fall in distinct issues, drawn at random from those that the reader was sent, and each is noticed independently. If a reader has too few issues, theirs are used again ([NOTES.md](NOTES.md) says why). All the arithmetic is exact, and only what's printed is rounded.
 
-A million readers of 52 issues take about a second and 170 MB. Long histories with long packages are slower: 365 issues take 2 seconds with 30 placements, and 18 with 104.
+A million readers of 52 issues take about a second and 170 MB. Long packages are slower, and use every core. On four cores, 365 placements in 365 issues take 2 seconds for 20,000 readers and 9 for 300,000, and 730 in 730 take 12 seconds for 20,000.
 
 ## What's proved
 These hold for any history and any packages, if the program gets as far as an answer. It isn't proved that it never panics.
@@ -67,7 +67,7 @@ These hold for any history and any packages, if the program gets as far as an an
 - **The right package is chosen.** Every row of an accepted packages file is compared, with its own name and price. The one that's chosen meets the goal, and no cheaper one does. None is chosen only if none meets it. At the same price, more readers at the goal's frequency or above win, and then the earlier row.
 - **Rounding.** A table's rounded figures add up too. Each is within 0.01 of the exact one, and an "at least" figure is never above it. Sightings and the price per thousand are exact until they're rounded, and rounding one down, or to the nearest hundredth, gives the right number.
 
-The proofs start at the cells that Stet's CSV library finds, and stop at the numbers that are given to the report. They take that library's claims on trust, and those of Stet's big integers.
+The proofs start at the cells that Stet's CSV library finds, and stop at the numbers that are given to the report. They take that library's claims on trust, and those of Stet's big integers and parallel loops.
 
 ## What's checked as it runs
 The big integers' greatest common divisor isn't proved, and fractions are reduced by it. So every call checks that it leaves no remainder, and panics if it does.

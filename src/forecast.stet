@@ -5,6 +5,9 @@
 // at random. The second depends only on the history, so all the packages share it.
 part proofs/forecast
 
+import big { Integer }
+import parallel
+import ./choices { Choices, choose }
 import ./history { Habit, History }
 import ./model {
   Group, all_ways_to_notice, all_ways_to_open, factorial, is_exact, longest_record, ways_to_notice,
@@ -12,7 +15,7 @@ import ./model {
 }
 import ./percent { Percent, certain }
 import ./ratio { Ratio, equal_in_turn, products_are_equal, tops_add_up }
-import ./spread { Spread, average_at, rising, staying }
+import ./spread { Spread, average_at, none_negative, rising, staying, total }
 
 // `opens[n]` spreads the audience over how many they open of n issues drawn at random.
 pub type Forecaster {
@@ -28,10 +31,12 @@ pub spec fn is_table_of(opens: [Spread], readers: Int) -> Bool {
 }
 
 pub spec fn are_opens_of(opens: [Spread], groups: [Group], longest: Int) -> Bool {
-  every draws, spread in opens {
-    every f in 0..=draws {
-      spread.at(f).is_equal_to(expected_opening(groups, longest, draws, f))
-    }
+  every draws, spread in opens { is_opens_of(spread, groups, longest, draws) }
+}
+
+pub spec fn is_opens_of(spread: Spread, groups: [Group], longest: Int, draws: Int) -> Bool {
+  every f in 0..=draws {
+    spread.at(f).is_equal_to(expected_opening(groups, longest, draws, f))
   }
 }
 
@@ -43,38 +48,10 @@ pub fn Forecaster.new(history: History, most_placements: Size) -> Forecaster {
   claim result.audience == history.audience and result.opens.size == most_placements + 1
   claim result.groups == history.groups.entry_list()
 
-  // Groups that were sent as many issues share a scale, so adding those up first is much quicker.
   groups = history.groups.entry_list()
-  cohorts = groups.group_by(group => group.key.sent)
-  proof sum_by_groups(groups, group => group.key.sent, cohorts, group => group.value)
-
-  longest: ProofOnly<Int> = proof_only(longest_record(groups))
-  var opens = opens_of_nobody(most_placements)
-  cohort_list = cohorts.entry_list()
-  for index, cohort in cohort_list {
-    invariant opens.size == most_placements + 1
-    invariant is_table_of(
-      opens,
-      cohort_list[..index].sum(each => each.value.sum(group => group.value)),
-    )
-
-    invariant are_opens_of(opens, members(cohort_list[..index]), longest)
-
-    of_cohort = opens_of_groups(cohort.value, most_placements, longest)
-    sums = added(opens, of_cohort)
-    proof tables_add_up(
-      sums,
-      opens,
-      of_cohort,
-      members(cohort_list[..index]),
-      cohort.value,
-      longest,
-    )
-    prove members(cohort_list[..index + 1]) == members(cohort_list[..index]) + cohort.value
-    opens = sums
-  }
-
-  proof cohorts_hold_everyone(opens, groups, cohorts, longest)
+  longest = groups.map(group => group.key.sent).max() else 0
+  choices = Choices(longest, most_placements)
+  opens = parallel.filled_by(most_placements + 1, draws => opens_of_all(groups, draws, choices))
   Forecaster { audience: history.audience, opens, groups: proof_only(groups) }
 }
 
@@ -117,114 +94,99 @@ fn odds_of_noticing(chances: [Percent]) -> Spread {
   odds
 }
 
-fn opens_of_groups(groups: [Group], most_draws: Size, longest: ProofOnly<Int>) -> List<Spread> {
-  proved require every group in groups { 0 < group.key.sent <= longest and group.value > 0 }
-  claim are_opens_of(result, groups, longest)
-  claim result.size == most_draws + 1 and is_table_of(result, groups.sum(group => group.value))
+// Spreads the groups' readers over how many they open of this many issues.
+fn opens_of_all(groups: [Group], draws: Size, choices: Choices) -> Spread {
+  proved require draws <= choices.most_chosen
+  proved require every group in groups {
+    0 < group.key.sent <= choices.most_items and group.value > 0
+  }
 
-  var opens = opens_of_nobody(most_draws)
+  claim result.readers == groups.sum(group => group.value) and result.parts.size == draws + 1
+  claim is_opens_of(result, groups, choices.most_items, draws)
+
+  // Groups that were sent as many issues share a scale, so adding those up first is much quicker.
+  by_sent = groups.group_by(group => group.key.sent)
+  proof sum_by_groups(groups, group => group.key.sent, by_sent, group => group.value)
+
+  cohorts = by_sent.entry_list()
+  var opens = Spread(0, List.filled(draws + 1, Integer.from_int(0)), Integer.from_int(1))
+  for index, cohort in cohorts {
+    invariant opens.parts.size == draws + 1
+    invariant opens.readers == cohorts[..index].sum(each => each.value.sum(group => group.value))
+    invariant is_opens_of(opens, members(cohorts[..index]), choices.most_items, draws)
+
+    of_cohort = opens_of_cohort(cohort.value, cohort.key, draws, choices)
+    sum = opens.plus(of_cohort)
+    proof opens_add_up(
+      sum,
+      opens,
+      of_cohort,
+      members(cohorts[..index]),
+      cohort.value,
+      choices.most_items,
+      draws,
+    )
+    prove members(cohorts[..index + 1]) == members(cohorts[..index]) + cohort.value
+    opens = sum
+  }
+
+  proof cohorts_hold_everyone(opens, groups, by_sent, choices.most_items, draws)
+  opens
+}
+
+// The same, for groups that were all sent as many issues.
+fn opens_of_cohort(groups: [Group], sent: Int, draws: Size, choices: Choices) -> Spread {
+  proved require 0 < sent <= choices.most_items and draws <= choices.most_chosen
+  proved require every group in groups { group.key.sent == sent and group.value > 0 }
+  claim result.readers == groups.sum(group => group.value) and result.parts.size == draws + 1
+  claim is_opens_of(result, groups, choices.most_items, draws)
+
+  scale = choices.ways(sent, draws % sent)
+  var parts = List.filled(draws + 1, Integer.from_int(0)), readers = 0
   for index, group in groups {
-    invariant opens.size == most_draws + 1
-      and is_table_of(opens, groups[..index].sum(each => each.value))
+    invariant parts.size == draws + 1 and none_negative(parts)
+    invariant readers == groups[..index].sum(each => each.value) and readers >= 0
+    invariant total(parts) == readers * scale.value()
+    invariant every f, part in parts { part.value() == all_sets_to_open(groups[..index], draws, f) }
 
-    of_group = opens_of_group(group.key, group.value, most_draws)
-    proof group_is_rescaled(of_group, group, longest)
-    sums = added(opens, of_group)
-    proof tables_add_up(sums, opens, of_group, groups[..index], [group], longest)
-    opens = sums
+    add_opens(edit parts, group.key, group.value, draws, choices)
+    readers += group.value
   }
 
+  opens = Spread(readers, parts, scale)
+  proof cohort_is_exact(opens, groups, sent, choices.most_items, draws)
   opens
 }
 
-// Deals issues one at a time from a shuffled deck of those that the readers were sent. If it runs
-// out, as it may for new subscribers, the same issues are shuffled and dealt again.
-fn opens_of_group(habit: Habit, readers: Int, most_draws: Size) -> List<Spread> {
-  proved require habit.sent > 0 and readers >= 0
-  claim result.size == most_draws + 1 and is_table_of(result, readers)
-
-  claim every draws, spread in result { is_opens_of_group(spread, habit, readers, draws) }
-
-  // However late they subscribed, readers who never ignored an issue open all that are drawn.
-  claim if habit.opened == habit.sent {
-    every draws, spread in result { is_only_at(spread, draws) }
+// Adds the readers to `parts[f]` once for each set of issues that could be drawn of which they open
+// f. If there are too few issues, as there may be for new subscribers, all are used in each of some
+// full rounds, and only those of the last round are left to chance.
+fn add_opens(edit parts: [Integer], habit: Habit, readers: Int, draws: Size, choices: Choices) {
+  proved require 0 < habit.sent <= choices.most_items and draws <= choices.most_chosen
+  proved require parts.size == draws + 1 and readers > 0
+  claim total(parts) == total(old parts) + readers * choose(habit.sent, draws % habit.sent)
+  claim every f, part in parts {
+    part.value() == (old parts)[f].value() + readers * sets_to_open(habit, draws, f)
   }
 
-  // Readers who never opened an issue open none.
-  claim if habit.opened == 0 {
-    every spread in result { is_only_at(spread, 0) }
+  ignored = habit.sent - habit.opened
+  sure_opens = draws / habit.sent * habit.opened
+  last_draws = draws % habit.sent
+  prove 0 <= sure_opens <= draws - last_draws
+  for last_opens in max(last_draws - ignored, 0)..min(habit.opened, last_draws) + 1 {
+    invariant total(parts)
+      == total(old parts) + readers * sets_below(habit.opened, ignored, last_draws, last_opens)
+    invariant every f, part in parts {
+      part.value()
+        == (old parts)[f].value()
+          + if f < sure_opens + last_opens { readers * sets_to_open(habit, draws, f) } else { 0 }
+    }
+
+    sets =
+      choices.ways(habit.opened, last_opens).mul(choices.ways(ignored, last_draws - last_opens))
+    edit part = parts[sure_opens + last_opens]
+    part = part.add(sets.mul_int(readers))
   }
 
-  var opens: List<Spread> = [Spread.unreached(readers)]
-  var in_deck = habit.sent
-  var supplied = habit.opened  // the opened issues that have been dealt or are still in the deck
-  spec var rounds = 1
-  for draws in 0..most_draws {
-    invariant opens.size == draws + 1 and is_table_of(opens, readers) and in_deck > 0
-    invariant every f, part in opens[draws].parts {
-      part.value() == 0 or 0 <= supplied - f <= in_deck
-    }
-
-    // `rounds` is how many times the deck has been filled.
-    invariant draws + in_deck == rounds * habit.sent and supplied == rounds * habit.opened
-    invariant every n, spread in opens { is_opens_of_group(spread, habit, readers, n) }
-    invariant if habit.opened == habit.sent {
-      supplied == draws + in_deck and every n, spread in opens { is_only_at(spread, n) }
-    }
-
-    invariant if habit.opened == 0 {
-      supplied == 0 and every spread in opens { is_only_at(spread, 0) }
-    }
-
-    opened_in_deck = List.filled_by(draws + 1, dealt => supplied - dealt)
-    opens.push(opens[draws].after_placement(opened_in_deck, in_deck))
-    prove is_opens_of_group(opens[draws + 1], habit, readers, draws + 1) by {
-      dealing_is_exact(
-        opens[draws],
-        opens[draws + 1],
-        habit,
-        readers,
-        rounds,
-        draws,
-        in_deck,
-        supplied,
-        opened_in_deck,
-      )
-    }
-
-    in_deck -= 1
-    if in_deck == 0 {
-      in_deck = habit.sent
-      supplied += habit.opened
-      spec rounds += 1
-    }
-  }
-
-  opens
-}
-
-spec fn is_only_at(spread: Spread, frequency: Int) -> Bool {
-  every f, part in spread.parts { f == frequency or part.value() == 0 }
-}
-
-fn opens_of_nobody(most_draws: Size) -> List<Spread> {
-  claim result.size == most_draws + 1 and is_table_of(result, 0)
-  claim every spread in result {
-    every part in spread.parts { part.value() == 0 }
-  }
-
-  opens_of_group(Habit { sent: 1, opened: 0 }, 0, most_draws)
-}
-
-fn added(a: [Spread], b: [Spread]) -> List<Spread> {
-  proved require a.size == b.size
-  claim result.size == a.size
-  claim every i, sum in result {
-    sum.readers == a[i].readers + b[i].readers
-      and sum.parts.size == max(a[i].parts.size, b[i].parts.size)
-  }
-
-  claim are_sums_of(result, a, b)
-
-  List.filled_by(a.size, draws => a[draws].plus(b[draws]))
+  proof sets_add_up(habit.opened, ignored, last_draws, min(habit.opened, last_draws) + 1)
 }

@@ -126,6 +126,29 @@ pub proof fn each_placement_has_its_own_issue(
   }
 }
 
+// However late they subscribed, a reader who never ignored an issue opens all that are drawn.
+pub proof fn loyal_readers_open_all(opened: Int, draws: Int, opens: Int) {
+  require draws >= 0, opens != draws
+  decreases draws
+  claim ways_to_open(opened, 0, draws, opens) == 0
+
+  if draws > opened > 0 {
+    loyal_readers_open_all(opened, draws - opened, opens - opened)
+  }
+
+  if draws > 0 { loyal_readers_open_all(opened - 1, draws - 1, opens - 1) }
+}
+
+// A reader who never opened an issue opens none.
+pub proof fn silent_readers_open_none(ignored: Int, draws: Int, opens: Int) {
+  require opens != 0
+  decreases draws
+  claim ways_to_open(0, ignored, draws, opens) == 0
+
+  if draws > ignored > 0 { silent_readers_open_none(ignored, draws - ignored, opens) }
+  if draws > 0 { silent_readers_open_none(ignored - 1, draws - 1, opens) }
+}
+
 // A package's figures depend only on how many readers have each habit, and so not on the order of
 // the readers, or on how many issues were sent before they subscribed.
 pub proof fn only_habits_matter(

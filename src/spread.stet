@@ -30,6 +30,13 @@ pub spec fn Spread.at(self, frequency: Int) -> Ratio {
   Ratio { top: value_at(@parts, frequency), bottom: @scale.value() }
 }
 
+pub fn Spread.new(readers: Int, take parts: List<Integer>, take scale: Integer) -> Spread {
+  proved require readers >= 0 and scale.value() > 0 and none_negative(parts)
+  proved require total(parts) == readers * scale.value()
+
+  Spread { readers, parts, scale }
+}
+
 // Readers who haven't seen the sponsor yet.
 pub fn Spread.unreached(readers: Int) -> Spread {
   require readers >= 0

@@ -1,101 +1,162 @@
 part of forecast
 
-spec fn group_opening(habit: Habit, readers: Int, draws: Int, opens: Int) -> Ratio {
-  Ratio {
-    top: readers * ways_to_open(habit.opened, habit.sent - habit.opened, draws, opens),
-    bottom: factorial(habit.sent),
+// Of the sets of issues that the last round could draw, counts those that bring the opens to this.
+spec fn sets_to_open(habit: Habit, draws: Int, opens: Int) -> Int {
+  claim result >= 0
+
+  if habit.sent == 0 { return 0 }
+  last_opens = opens - draws / habit.sent * habit.opened
+  choose(habit.opened, last_opens)
+    * choose(habit.sent - habit.opened, draws % habit.sent - last_opens)
+}
+
+spec fn all_sets_to_open(groups: [Group], draws: Int, opens: Int) -> Int {
+  groups.sum(group => group.value * sets_to_open(group.key, draws, opens))
+}
+
+// Counts the sets of `draws` issues in which fewer than `limit` were opened.
+spec fn sets_below(opened: Int, ignored: Int, draws: Int, limit: Int) -> Int {
+  decreases limit
+  claim if limit <= draws - ignored { result == 0 }
+
+  if limit <= 0 { return 0 }
+  sets_below(opened, ignored, draws, limit - 1)
+    + choose(opened, limit - 1) * choose(ignored, draws - (limit - 1))
+}
+
+proof fn split_sets(opened: Int, ignored: Int, draws: Int, limit: Int) {
+  require opened > 0
+  decreases limit
+  claim sets_below(opened, ignored, draws, limit)
+    == sets_below(opened - 1, ignored, draws - 1, limit - 1)
+      + sets_below(opened - 1, ignored, draws, limit)
+
+  if limit > 0 { split_sets(opened, ignored, draws, limit - 1) }
+}
+
+proof fn sets_of_ignored(ignored: Int, draws: Int, limit: Int) {
+  decreases limit
+  claim sets_below(0, ignored, draws, limit) == if limit > 0 { choose(ignored, draws) } else { 0 }
+
+  if limit > 0 { sets_of_ignored(ignored, draws, limit - 1) }
+}
+
+// Every set is counted at one frequency. This is Vandermonde's identity.
+proof fn sets_add_up(opened: Int, ignored: Int, draws: Int, limit: Int) {
+  require opened >= 0, ignored >= 0, limit > min(opened, draws)
+  decreases opened
+  claim sets_below(opened, ignored, draws, limit) == choose(opened + ignored, draws)
+
+  if opened == 0 {
+    sets_of_ignored(ignored, draws, limit)
+  } else {
+    split_sets(opened, ignored, draws, limit)
+    sets_add_up(opened - 1, ignored, draws - 1, limit - 1)
+    sets_add_up(opened - 1, ignored, draws, limit)
   }
 }
 
-spec fn is_opens_of_group(spread: Spread, habit: Habit, readers: Int, draws: Int) -> Bool {
-  every f in 0..=draws {
-    spread.at(f).is_equal_to(group_opening(habit, readers, draws, f))
+proof fn choose_one_first(items: Int, chosen: Int) {
+  require items >= 0
+  decreases items
+  claim chosen * choose(items, chosen) == items * choose(items - 1, chosen - 1)
+
+  if items > 0 {
+    choose_one_first(items - 1, chosen - 1)
+    choose_one_first(items - 1, chosen)
   }
 }
 
-proof fn dealing_is_exact(
-  before: Spread,
-  after: Spread,
-  habit: Habit,
-  readers: Int,
-  rounds: Int,
-  draws: Int,
-  in_deck: Int,
-  supplied: Int,
-  sees: [Int],
-) {
-  require rounds >= 1, 0 < in_deck <= habit.sent, draws >= 0
-  require draws + in_deck == rounds * habit.sent, supplied == rounds * habit.opened
-  require before.parts.size == draws + 1, after.parts.size == draws + 2, sees.size == draws + 1
-  require every f in 0..=draws { sees[f] == supplied - f }
-  require after.scale.value() == before.scale.value() * in_deck
-  require every f in 0..=draws + 1 {
-    after.parts[f].value()
-      == staying(before.parts, sees, in_deck, f) + rising(before.parts, sees, f - 1)
-  }
+// The model counts orders of issues, and the code counts sets. Each set starts this many orders.
+spec fn orders_per_set(sent: Int, draws: Int) -> Int { factorial(draws) * factorial(sent - draws) }
 
-  require is_opens_of_group(before, habit, readers, draws)
-  claim is_opens_of_group(after, habit, readers, draws + 1)
+proof fn all_orders_by_sets(sent: Int, draws: Int) {
+  require 0 <= draws <= sent
+  decreases sent
+  claim factorial(sent) == choose(sent, draws) * orders_per_set(sent, draws)
+
+  if draws > 0 {
+    choose_one_first(sent, draws)
+    all_orders_by_sets(sent - 1, draws - 1)
+  }
+}
+
+proof fn orders_by_sets(opened: Int, ignored: Int, draws: Int, opens: Int) {
+  require opened >= 0, ignored >= 0, 0 <= draws <= opened + ignored
+  decreases draws
+  claim ways_to_open(opened, ignored, draws, opens)
+    == choose(opened, opens) * choose(ignored, draws - opens)
+      * orders_per_set(opened + ignored, draws)
+
+  if draws > 0 {
+    choose_one_first(opened, opens)
+    choose_one_first(ignored, draws - opens)
+    if opened > 0 { orders_by_sets(opened - 1, ignored, draws - 1, opens - 1) }
+    if ignored > 0 { orders_by_sets(opened, ignored - 1, draws - 1, opens) }
+  } else {
+    prove choose(opened, opens) * choose(ignored, -opens) == Int(opens == 0)
+  }
+}
+
+proof fn orders_by_last_round(habit: Habit, draws: Int, opens: Int) {
+  require habit.sent > 0, draws >= 0
+  claim ways_to_open(habit.opened, habit.sent - habit.opened, draws, opens)
+    == sets_to_open(habit, draws, opens) * orders_per_set(habit.sent, draws % habit.sent)
 
   ignored = habit.sent - habit.opened
-  model.opens_are_at_most_draws(habit.opened, ignored, draws, -1)
-  prove every f in 0..=draws + 1 {
-    after.at(f).is_equal_to(group_opening(habit, readers, draws + 1, f))
+  rounds = draws / habit.sent
+  model.full_rounds_open_all(habit.opened, ignored, rounds, draws % habit.sent, opens)
+  orders_by_sets(habit.opened, ignored, draws % habit.sent, opens - rounds * habit.opened)
+}
+
+proof fn sets_are_exact(groups: [Group], sent: Int, longest: Int, draws: Int, opens: Int) {
+  require sent > 0, draws >= 0, every group in groups { group.key.sent == sent }
+  decreases groups.size
+  claim all_ways_to_open(groups, longest, draws, opens)
+    == all_sets_to_open(groups, draws, opens) * orders_per_set(sent, draws % sent)
+      * (factorial(longest) / factorial(sent))
+
+  if groups.last() is some(group) {
+    sets_are_exact(groups[..groups.size - 1], sent, longest, draws, opens)
+    orders_by_last_round(group.key, draws, opens)
+  }
+}
+
+proof fn cohort_is_exact(opens: Spread, groups: [Group], sent: Int, longest: Int, draws: Int) {
+  require 0 < sent <= longest, draws >= 0, every group in groups { group.key.sent == sent }
+  require opens.parts.size == draws + 1, opens.scale.value() == choose(sent, draws % sent)
+  require every f, part in opens.parts { part.value() == all_sets_to_open(groups, draws, f) }
+  claim is_opens_of(opens, groups, longest, draws)
+
+  model.factorials_divide(sent, longest)
+  all_orders_by_sets(sent, draws % sent)
+  prove every f in 0..=draws {
+    opens.at(f).is_equal_to(expected_opening(groups, longest, draws, f))
   } by {
-    model.one_more_draw(habit.opened, ignored, rounds, draws, in_deck, supplied, f)
-    prove before.at(f).is_equal_to(group_opening(habit, readers, draws, f))
-    prove before.at(f - 1).is_equal_to(group_opening(habit, readers, draws, f - 1))
-    prove after.at(f).top
-      == before.at(f).top * (in_deck - (supplied - f)) + before.at(f - 1).top * (supplied - (f - 1))
+    sets_are_exact(groups, sent, longest, draws, f)
   }
 }
 
-proof fn group_is_rescaled(opens: [Spread], group: Group, longest: Int) {
-  require group.key.sent <= longest
-  require every draws, spread in opens { is_opens_of_group(spread, group.key, group.value, draws) }
-  claim are_opens_of(opens, [group], longest)
-
-  model.factorials_divide(group.key.sent, longest)
-  prove every draws, spread in opens {
-    every f in 0..=draws {
-      spread.at(f).is_equal_to(expected_opening([group], longest, draws, f))
-    }
-  } by {
-    equal_in_turn(
-      spread.at(f),
-      group_opening(group.key, group.value, draws, f),
-      expected_opening([group], longest, draws, f),
-    )
-  }
-}
-
-spec fn are_sums_of(sums: [Spread], a: [Spread], b: [Spread]) -> Bool {
-  sums.size == a.size == b.size and every i, sum in sums {
-    every f in 0..sum.parts.size { sum.at(f).is_equal_to(a[i].at(f).plus(b[i].at(f))) }
-  }
-}
-
-proof fn tables_add_up(
-  sums: [Spread],
-  a: [Spread],
-  b: [Spread],
+proof fn opens_add_up(
+  sum: Spread,
+  a: Spread,
+  b: Spread,
   a_groups: [Group],
   b_groups: [Group],
   longest: Int,
+  draws: Int,
 ) {
-  require are_sums_of(sums, a, b), every draws, sum in sums { sum.parts.size == draws + 1 }
-  require are_opens_of(a, a_groups, longest), are_opens_of(b, b_groups, longest)
-  claim are_opens_of(sums, a_groups + b_groups, longest)
+  require every f in 0..=draws { sum.at(f).is_equal_to(a.at(f).plus(b.at(f))) }
+  require is_opens_of(a, a_groups, longest, draws), is_opens_of(b, b_groups, longest, draws)
+  claim is_opens_of(sum, a_groups + b_groups, longest, draws)
 
-  prove every draws, sum in sums {
-    every f in 0..=draws {
-      sum.at(f).is_equal_to(expected_opening(a_groups + b_groups, longest, draws, f))
-    }
+  prove every f in 0..=draws {
+    sum.at(f).is_equal_to(expected_opening(a_groups + b_groups, longest, draws, f))
   } by {
     tops_add_up(
       sum.at(f),
-      a[draws].at(f),
-      b[draws].at(f),
+      a.at(f),
+      b.at(f),
       all_ways_to_open(a_groups, longest, draws, f),
       all_ways_to_open(b_groups, longest, draws, f),
       factorial(longest),
@@ -112,23 +173,22 @@ proof fn sum_of_members(cohorts: [MapEntry<Int, List<Group>>], term: fn(Group) -
 }
 
 proof fn cohorts_hold_everyone(
-  opens: [Spread],
+  opens: Spread,
   groups: [Group],
   cohorts: Map<Int, List<Group>>,
   longest: Int,
+  draws: Int,
 ) {
   require every group in groups { cohorts.has(group.key.sent) }
   require every sent, cohort in cohorts {
     identical(cohort, groups.filter(group => group.key.sent == sent))
   }
 
-  require are_opens_of(opens, members(cohorts.entry_list()), longest)
-  claim are_opens_of(opens, groups, longest)
+  require is_opens_of(opens, members(cohorts.entry_list()), longest, draws)
+  claim is_opens_of(opens, groups, longest, draws)
 
-  prove every draws, spread in opens {
-    every f in 0..=draws {
-      spread.at(f).is_equal_to(expected_opening(groups, longest, draws, f))
-    }
+  prove every f in 0..=draws {
+    opens.at(f).is_equal_to(expected_opening(groups, longest, draws, f))
   } by {
     sum_of_members(
       cohorts.entry_list(),
