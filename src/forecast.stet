@@ -14,8 +14,8 @@ import ./model {
   ways_to_open,
 }
 import ./percent { Percent, certain }
-import ./ratio { Ratio, equal_in_turn, products_are_equal, tops_add_up }
-import ./spread { Spread, average_at, none_negative, rising, staying, total }
+import ./ratio { Ratio, products_are_equal, tops_add_up }
+import ./spread { Spread, average_at, none_negative, part_after, total }
 
 // `opens[n]` spreads the audience over how many they open of n issues drawn at random.
 pub type Forecaster {
@@ -78,17 +78,11 @@ fn odds_of_noticing(chances: [Percent]) -> Spread {
   var odds = Spread.unreached(1)
   for index, chance in chances {
     common = chance.units.gcd(certain.units)
-    sees = List.filled(odds.parts.size, chance.units / common)
+    sees = chance.units / common
+    out_of = certain.units / common
     spec before = odds
-    odds = odds.after_placement(sees, certain.units / common)
-    proof noticing_is_exact(
-      before,
-      odds,
-      chances[..index + 1],
-      sees,
-      certain.units / common,
-      common,
-    )
+    odds = odds.after_placement(sees, out_of)
+    proof noticing_is_exact(before, odds, chances[..index + 1], sees, out_of, common)
   }
 
   odds

@@ -1,5 +1,6 @@
 // Rounds a spread for printing. Figures rounded one by one wouldn't add up, so only the "at least"
 // figures are rounded, always down, and each frequency gets the difference between two of them.
+import big { Integer }
 import ./spread { Spread, total, value_at }
 
 pub data Rounded { exactly: Int, at_least: Int }
@@ -65,7 +66,7 @@ proof fn difference_is_within_one(
 }
 
 test "thirds still add up, and reach is rounded down" {
-  thirds = Spread.unreached(1).after_placement([2], 3).after_placement([0, 1], 2)
+  thirds = Spread(1, List.filled(3, Integer.from_int(1)), Integer.from_int(3))
   expect round_shares(thirds, 100) == [
     Rounded { exactly: 34, at_least: 100 },
     Rounded { exactly: 33, at_least: 66 },
@@ -74,6 +75,6 @@ test "thirds still add up, and reach is rounded down" {
 }
 
 test "figures that need no rounding are left as they are" {
-  quarters = Spread.unreached(3).after_placement([1], 4)
+  quarters = Spread.unreached(3).after_placement(1, 4)
   expect round_shares(quarters, 300).map(row => row.exactly) == [225, 75]
 }

@@ -45,40 +45,34 @@ pub fn Spread.unreached(readers: Int) -> Spread {
   Spread { readers, parts: [Integer.from_int(readers)], scale: Integer.from_int(1) }
 }
 
-// Returns the spread after one more placement, which a reader who is at frequency f sees with the
-// chance `sees[f] / out_of`. Each reader either stays or moves up by one, so none is counted twice.
-pub fn Spread.after_placement(self, sees: [Int], out_of: Int) -> Spread {
-  proved require out_of > 0 and sees.size == @parts.size
-  proved require every f in 0..sees.size { @parts[f].value() == 0 or 0 <= sees[f] <= out_of }
+// Returns the spread after one more placement, which a reader sees with the chance `sees / out_of`.
+// Each reader either stays or moves up by one, so none is counted twice.
+pub fn Spread.after_placement(self, sees: Int, out_of: Int) -> Spread {
+  proved require out_of > 0 and 0 <= sees <= out_of
   claim result.readers == @readers and result.parts.size == @parts.size + 1
   claim result.scale.value() == @scale.value() * out_of
   claim every f in 0..=@parts.size {
-    result.parts[f].value() == staying(@parts, sees, out_of, f) + rising(@parts, sees, f - 1)
+    result.parts[f].value() == part_after(@parts, sees, out_of, f)
   }
 
   var parts = List<Integer>(), risen = Integer.from_int(0)
   for frequency, part in @parts {
     invariant parts.size == frequency and none_negative(parts)
-    invariant risen.value() == rising(@parts, sees, frequency - 1) and risen.value() >= 0
+    invariant risen.value() == value_at(@parts, frequency - 1) * sees and risen.value() >= 0
     invariant total(parts) + risen.value() == total(@parts[..frequency]) * out_of
-    invariant every f in 0..frequency {
-      parts[f].value() == staying(@parts, sees, out_of, f) + rising(@parts, sees, f - 1)
-    }
+    invariant every f in 0..frequency { parts[f].value() == part_after(@parts, sees, out_of, f) }
 
-    parts.push(part.mul_int(out_of - sees[frequency]).add(risen))
-    risen = part.mul_int(sees[frequency])
+    parts.push(part.mul_int(out_of - sees).add(risen))
+    risen = part.mul_int(sees)
   }
 
   parts.push(risen)
   Spread { readers: @readers, parts, scale: @scale.mul_int(out_of) }
 }
 
-pub spec fn staying(parts: [Integer], sees: [Int], out_of: Int, frequency: Int) -> Int {
-  value_at(parts, frequency) * (out_of - (sees.get(frequency) else 0))
-}
-
-pub spec fn rising(parts: [Integer], sees: [Int], frequency: Int) -> Int {
-  value_at(parts, frequency) * (sees.get(frequency) else 0)
+// Those who stay at this frequency, and those who rise to it.
+pub spec fn part_after(parts: [Integer], sees: Int, out_of: Int, frequency: Int) -> Int {
+  value_at(parts, frequency) * (out_of - sees) + value_at(parts, frequency - 1) * sees
 }
 
 // Returns the spread of two separate sets of readers, taken together.

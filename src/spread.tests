@@ -2,27 +2,25 @@ fn Spread.texts(self) -> List<Text> { List.filled_by(@parts.size, f => @exactly(
 
 fn after_coin_tosses(readers: Int, tosses: Size) -> Spread {
   var spread = Spread.unreached(readers)
-  for _ in 0..tosses {
-    spread = spread.after_placement(List.filled(spread.parts.size, 1), 2)
-  }
+  for _ in 0..tosses { spread = spread.after_placement(1, 2) }
 
   spread
 }
 
 test "a placement moves some readers up by one" {
   expect after_coin_tosses(6, 2).texts() == ["3/2", "3", "3/2"]
-  expect after_coin_tosses(6, 1).after_placement([3, 0], 3).texts() == ["0", "6", "0"]
+  expect after_coin_tosses(6, 1).after_placement(3, 3).texts() == ["0", "3", "3"]
 }
 
 test "spreads with different scales and lengths are added" {
-  thirds = Spread.unreached(1).after_placement([1], 3)
+  thirds = Spread.unreached(1).after_placement(1, 3)
   both = thirds.plus(after_coin_tosses(1, 2))
   expect both.readers == 2
   expect both.texts() == ["11/12", "5/6", "1/4"]
 }
 
 test "outcomes are averaged by their odds" {
-  odds = Spread.unreached(1).after_placement([1], 3)
+  odds = Spread.unreached(1).after_placement(1, 3)
   outcomes = [Spread.unreached(4), after_coin_tosses(4, 1)]
   expect Spread.average(outcomes, odds, 4).texts() == ["10/3", "2/3"]
 }

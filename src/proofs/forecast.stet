@@ -219,31 +219,31 @@ proof fn noticing_is_exact(
   before: Spread,
   after: Spread,
   chances: [Percent],
-  sees: [Int],
+  sees: Int,
   out_of: Int,
   common: Int,
 ) {
   require chances.size > 0, out_of * common == certain.units
-  require before.parts.size == chances.size,
-    after.parts.size == chances.size + 1,
-    sees.size == chances.size
-  require every each in sees { each * common == chances[chances.size - 1].units }
+  require before.parts.size == chances.size, after.parts.size == chances.size + 1
+  require sees * common == chances[chances.size - 1].units
   require after.scale.value() == before.scale.value() * out_of
   require every f in 0..=chances.size {
-    after.parts[f].value()
-      == staying(before.parts, sees, out_of, f) + rising(before.parts, sees, f - 1)
+    after.parts[f].value() == part_after(before.parts, sees, out_of, f)
   }
 
   require are_odds_of(before, chances[..chances.size - 1])
   claim are_odds_of(after, chances)
 
   rest = chances[..chances.size - 1]
-  units = chances[chances.size - 1].units
   prove every f in 0..=chances.size { after.at(f).is_equal_to(chance_of_noticing(chances, f)) } by {
     prove before.at(f).is_equal_to(chance_of_noticing(rest, f))
     prove before.at(f - 1).is_equal_to(chance_of_noticing(rest, f - 1))
-    prove after.at(f).top * common
-      == before.at(f).top * (certain.units - units) + before.at(f - 1).top * units
+    prove after.at(f).top * all_ways_to_notice(rest.size)
+      == before.scale.value()
+        * (ways_to_notice(rest, f) * (out_of - sees) + ways_to_notice(rest, f - 1) * sees)
+    prove ways_to_notice(chances, f)
+      == common * (ways_to_notice(rest, f) * (out_of - sees) + ways_to_notice(rest, f - 1) * sees)
+    prove all_ways_to_notice(chances.size) == out_of * common * all_ways_to_notice(rest.size)
   }
 }
 
