@@ -166,7 +166,6 @@ fn add_opens(edit parts: [Integer], habit: Habit, readers: Int, draws: Size, cho
   ignored = habit.sent - habit.opened
   sure_opens = draws / habit.sent * habit.opened
   last_draws = draws % habit.sent
-  prove 0 <= sure_opens <= draws - last_draws
   for last_opens in max(last_draws - ignored, 0)..min(habit.opened, last_draws) + 1 {
     invariant total(parts)
       == total(old parts) + readers * sets_below(habit.opened, ignored, last_draws, last_opens)

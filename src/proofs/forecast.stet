@@ -93,8 +93,6 @@ proof fn orders_by_sets(opened: Int, ignored: Int, draws: Int, opens: Int) {
     choose_one_first(ignored, draws - opens)
     if opened > 0 { orders_by_sets(opened - 1, ignored, draws - 1, opens - 1) }
     if ignored > 0 { orders_by_sets(opened, ignored - 1, draws - 1, opens) }
-  } else {
-    prove choose(opened, opens) * choose(ignored, -opens) == Int(opens == 0)
   }
 }
 

@@ -240,6 +240,8 @@ proof fn order_of_groups_is_ignored(
 
   longest = longest_record(a_groups)
   prove longest_record(b_groups) == longest
+
+  // Each frequency is a sum over the groups, which is the same in any order.
   prove every times in 0..=chances.size { a.at(times).is_equal_to(b.at(times)) } by {
     permutation_sum(
       a_groups,
