@@ -1,7 +1,8 @@
 # Notes
 
 ## Open questions
-- **What about a reader who was sent fewer issues than a package has placements?** They have too few distinct issues to draw from. Stopping at their last one would count the rest as ignored, and dropping them would shrink the audience. So the placements that they'd notice use up all their issues, and then start again on the same ones. That keeps their own open rate, but trusts a short record: someone who opened their only issue is taken to open every one. The report says how many readers this affects.
+- **What about a reader who was sent fewer issues than a package has placements?** They have too few distinct issues to draw from. Stopping at their last one would count the rest as ignored, and dropping them would shrink the audience. So the placements that they'd notice use up all their issues, and then start again on the same ones. That keeps their own open rate, but trusts a short record: someone who opened their only issue is taken to open every one. The report says how many readers this affects, under the package's table but not beside the recommendation. They can decide a goal alone: 200 people who opened their one issue meet `--goal 200 --times 10` for `12x100%`. And since a placement that's missed uses up no issue, reach is a little higher than if each one did: for `3x50%`, someone who opened one of two issues is reached with odds of 11/16, and not 10/16. The other choice is to leave out, or refuse, records that are too short.
+- **Are ids that look alike the same reader?** Ids are taken to come from a program, so they're compared as they're spelled. `AB12` and `ab12` are two readers, and so are two ids that differ only by an invisible character or in how an accent is encoded. If exports that spell them differently are joined, one person counts twice. The other choice is to refuse such a pair, which would also refuse real ids that differ only in case.
 - **Is a reader who hasn't been sent any issue part of the audience?** Nothing is known of them, and putting them at zero would count them as ignoring issues. They're left out, and the report says how many.
 - **What is a sponsor's goal?** It's taken to be a number of readers, or a share of the audience, who are expected to see the sponsor at least some number of times. It's met on average, and isn't a guarantee for one campaign.
 - **What are the "odds"?** They're taken to be the chance that a reader picked at random sees the sponsor so many times. The odds of a whole campaign's total, such as "90% sure to reach 500", aren't worked out.

@@ -59,12 +59,12 @@ A million readers of 52 issues take about a second and 170 MB. Long packages are
 ## What's proved
 These hold for any history and any packages, if the program gets as far as an answer. It isn't proved that it never panics.
 
-- **Each row counts once.** In a history that's accepted, every row has its own id, and each group has just the rows with that many `1`s and `0`s. A row with neither is left out. Reach is never more than the audience.
+- **Each row counts once.** In a history that's accepted, no two rows have ids that are spelled the same, and each group has just the rows with that many `1`s and `0`s. A row with neither is left out. Reach is never more than the audience.
 - **The figures are exact.** The readers at each frequency equal a plain count of equally likely cases, which [src/model.stet](src/model.stet) defines. For a reader who has issues enough, that count is proved to be the one for a random choice of distinct issues. For one who hasn't, it follows the rule for reuse in [NOTES.md](NOTES.md).
 - **They add up.** Expected readers at all frequencies, including zero, add up exactly to the audience, and none is negative.
 - **Issues from before someone subscribed change nothing.** A `-` plays no part in a reader's group, and a package's figures depend only on its chances and on how many readers are in each group.
 - **Adding a placement never lowers reach,** wherever it goes in the package.
-- **The right package is chosen.** Every row of an accepted packages file is compared, with its own name and price. The one that's chosen meets the goal, and no cheaper one does. None is chosen only if none meets it. At the same price, more readers at the goal's frequency or above win, and then the earlier row.
+- **The right package is chosen.** Every row of an accepted packages file is compared, with its own name and the price that was read from it. The one that's chosen meets the goal, and no cheaper one does. None is chosen only if none meets it. At the same price, more readers at the goal's frequency or above win, and then the earlier row.
 - **Rounding.** A table's rounded figures add up too. Each is within 0.01 of the exact one, and an "at least" figure is never above it. Sightings and the price per thousand are exact until they're rounded, and rounding one down, or to the nearest hundredth, gives the right number.
 
 The proofs start at the cells that Stet's CSV library finds, and stop at the numbers that are given to the report. They take that library's claims on trust, and those of Stet's big integers and parallel loops.
@@ -74,8 +74,8 @@ The big integers' greatest common divisor isn't proved, and fractions are reduce
 
 ## What's only tested
 - That a valid file is accepted, and that each mistake is refused with its line.
-- Reading a price, a chance or a goal from its text, and writing out `3x35%` as three placements.
+- Reading a price, a chance or a goal from its text, writing out `3x35%` as three placements, and giving each package the placements in its own row.
 - That the command passes the right files and options on, and its exit codes.
-- That each figure is printed in its place and rounded in the right direction, and the count of readers whose issues were reused. The whole output is compared with the textbook formula's, on generated histories of 52 issues. The layout and `--exact` have only examples.
+- That each figure is printed in its place and rounded in the right direction, and the count of readers whose issues were reused. The whole output is compared with the textbook formula's, on generated histories of 52 issues. The layout and `--exact`, with its lowest terms, have only examples.
 - That adding a placement never lowers the readers who see the sponsor at least twice, or more often.
 - That the model itself says what's meant. The forecast is compared with playing out every draw for every possible reader of four issues, and with the textbook formula for up to 52.
