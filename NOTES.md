@@ -1,11 +1,7 @@
 # Notes
 
 ## Open questions
-- **What about a reader who was sent fewer issues than a package has placements?** They have too few distinct issues to draw from. Stopping at their last one would count the rest as ignored, and dropping them would shrink the audience. So the placements that they'd notice use up all their issues, and then start again on the same ones. That keeps their own open rate, but trusts a short record: someone who opened their only issue is taken to open every one. The report says how many readers this affects, under the package's table but not beside the recommendation. They can decide a goal alone: 200 people who opened their one issue meet `--goal 200 --times 10` for `12x100%`. And since a placement that's missed uses up no issue, reach is a little higher than if each one did: for `3x50%`, someone who opened one of two issues is reached with odds of 11/16, and not 10/16. The other choice is to leave out, or refuse, records that are too short.
-- **Are ids that look alike the same reader?** Ids are taken to come from a program, so they're compared as they're spelled. `AB12` and `ab12` are two readers, and so are two ids that differ only by an invisible character or in how an accent is encoded. If exports that spell them differently are joined, one person counts twice. The other choice is to refuse such a pair, which would also refuse real ids that differ only in case.
-- **Is a reader who hasn't been sent any issue part of the audience?** Nothing is known of them, and putting them at zero would count them as ignoring issues. They're left out, and the report says how many.
-- **What is a sponsor's goal?** It's taken to be a number of readers, or a share of the audience, who are expected to see the sponsor at least some number of times. It's met on average, and isn't a guarantee for one campaign.
-- **What are the "odds"?** They're taken to be the chance that a reader picked at random sees the sponsor so many times. The odds of a whole campaign's total, such as "90% sure to reach 500", aren't worked out.
+None.
 
 ## Rules that must always hold
 1. A reader counts once toward reach, however many placements they see.
@@ -14,8 +10,19 @@
 4. The figures are exact for a random choice of distinct past issues, and rounding never promises a sponsor more reach than that.
 5. The package that's recommended meets the goal, and no cheaper one does. If any package meets it, one is recommended.
 6. Adding a placement to a package never lowers its reach.
+7. The caution appears exactly when the recommended package would miss the goal on the readers who have really opened that many issues.
+8. The caution changes no figure, recommendation or exit code.
 
 ## Other rules
+- A reader who was sent fewer issues than a package has placements stays in the audience, and their issues are reused: the placements that they'd notice use up all their issues, and then start again on the same ones. Stopping at their last one would count the rest as ignored, and dropping them would shrink the audience. The report says how many readers this affects, under the package's table.
+- A placement that's missed uses up no issue. For `3x50%`, someone who opened one of two issues is reached with odds of 11/16, and not 10/16.
+- For a goal of N times, the caution's figure is the part of the recommended package's Readers that comes from readers who have opened at least N issues. They count as they do in the goal's table, even if their own issues are reused.
+- The caution is printed straight after the recommendation if its exact figure is below the goal. A share is still a share of the whole audience. The figure is rounded down to two places, with commas, even under `--exact`.
+- Only the recommended package can get a caution, and it stays recommended even if a dearer one would need none. There's never a caution if no package meets the goal, for a goal of once, or when no issue was reused.
+- Ids are compared as they're spelled. `AB12` and `ab12` are two readers, and so are two ids that differ only by an invisible character or in how an accent is encoded.
+- A reader who hasn't been sent any issue is left out of the audience, and the report says how many.
+- A goal is a number of readers, or a share of the audience, who are expected to see the sponsor at least some number of times. It's met on average, and isn't a guarantee for one campaign.
+- The odds are those of a reader picked at random, and not those of a whole campaign's total.
 - A package with more placements than the history has issues is refused, since it has no choice of distinct past issues.
 - A blank cell in the history is refused, since it could mean either "not opened" or "not sent". Rows with nothing in them are skipped.
 - `-` may stand anywhere, as for a paused subscription, and the order of the issues doesn't matter. Everyone who's listed and was sent an issue is in the audience, so former subscribers should be left off.
