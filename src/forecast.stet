@@ -48,11 +48,20 @@ pub fn Forecaster.new(history: History, most_placements: Size) -> Forecaster {
   claim result.audience == history.audience and result.opens.size == most_placements + 1
   claim result.groups == history.groups.entry_list()
 
-  groups = history.groups.entry_list()
+  Forecaster.of_groups(history.groups.entry_list(), most_placements)
+}
+
+// The groups may be just a part of a history's audience, or none of it.
+pub fn Forecaster.of_groups(groups: [Group], most_placements: Size) -> Forecaster {
+  proved require every group in groups { group.key.sent > 0 and group.value > 0 }
+  claim result.audience == groups.sum(group => group.value)
+  claim result.opens.size == most_placements + 1 and result.groups == groups
+
+  audience = groups.sum(group => group.value)
   longest = groups.map(group => group.key.sent).max() else 0
   choices = Choices(longest, most_placements)
   opens = parallel.filled_by(most_placements + 1, draws => opens_of_all(groups, draws, choices))
-  Forecaster { audience: history.audience, opens, groups: proof_only(groups) }
+  Forecaster { audience, opens, groups: proof_only(groups) }
 }
 
 // Returns how often the audience sees placements that have these chances of being noticed.

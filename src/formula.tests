@@ -71,3 +71,13 @@ pub fn frequencies(readers: [Reader], chances: [Percent]) -> List<Fraction> {
     Fraction { ..sum, denominator: sum.denominator.mul(all_noticing) }
   })
 }
+
+// Returns the expected readers at this frequency or above, of those who opened that many issues.
+pub fn backed(readers: [Reader], chances: [Percent], times: Int) -> Fraction {
+  var sum = Fraction(0)
+  for seen, exactly in frequencies(readers.filter(reader => reader.opened >= times), chances) {
+    if seen >= times { sum = plus(sum, exactly).in_lowest_terms() }
+  }
+
+  sum
+}
