@@ -1,9 +1,16 @@
 // Whether a package meets a goal only because new subscribers' issues were reused.
 import ./forecast { Forecaster }
 import ./fraction { Fraction }
-import ./goal { Times }
+import ./goal { Goal, Times }
 import ./history { Habit, History }
 import ./packages { Offer }
+
+// Returns what the offer gets from those who have opened as many issues as the goal's frequency, if
+// that misses the goal. A share is still a share of the whole audience.
+pub fn caution_for(goal: Goal, history: History, offer: Offer) -> Fraction? {
+  backed = backed_readers(history, offer, goal.times)
+  if backed.is_below(goal.readers_needed(history.audience)) { backed } else { none }
+}
 
 // Of the readers who are expected to see the offer at least this many times, returns the part that
 // comes from those who have opened that many issues.

@@ -35,15 +35,19 @@ pub data Goal { target: Target, times: Times }
 pub fn Goal.is_met_by(self, offer: Offer) -> Bool {
   claim result == meets(offer, self)
 
-  needed = match @target {
+  not offer.exposures.at_least(@times).is_below(@readers_needed(offer.exposures.readers))
+}
+
+pub fn Goal.readers_needed(self, audience: Int) -> Fraction {
+  require audience >= 0
+
+  match @target {
     :readers(count) => Fraction(count)
     :share(percent) => Fraction {
-      numerator: Integer.from_int(offer.exposures.readers).mul_int(percent.units),
+      numerator: Integer.from_int(audience).mul_int(percent.units),
       denominator: Integer.from_int(certain.units),
     }
   }
-
-  not offer.exposures.at_least(@times).is_below(needed)
 }
 
 pub spec fn meets(offer: Offer, goal: Goal) -> Bool {

@@ -4,10 +4,11 @@
 import cli
 import io
 import system
+import ./caution { caution_for }
 import ./goal { Goal, Target, Times }
 import ./input { Mistake }
 import ./packages { forecast_offers }
-import ./report { Figures, goal_section, report }
+import ./report { Figures, caution_lines, goal_section, report }
 
 // Works out how many different readers will see a sponsor, and how often.
 data Options {
@@ -44,6 +45,9 @@ fn run(options: Options) -> u8 {
     cheapest = goal.find_cheapest(offers)
     text += "\n{goal_section(goal, offers, cheapest)}"
     if cheapest is none { exit_code = 1 }
+    if cheapest is some(at) and caution_for(goal, history, offers[at]) is some(readers) {
+      text += caution_lines(goal, readers)
+    }
   }
 
   io.with_stdout(print => print(text)) catch e {

@@ -106,6 +106,99 @@ test "it says so if no package meets the goal" with scenarios {
   })
 }
 
+const young_history = """
+  reader,w1,w2,w3,w4
+  a,1,1,1,1
+  b,1,0,1,0
+  c,-,-,1,1
+  d,-,1,0,0
+  e,-,-,-,1
+  f,-,-,-,-
+  """
+
+const month = "Month,200,4x100%\n"
+const footer = "Footer,70,4x50%\n"
+
+// Returns the exit code, and what's printed after the goal's table.
+fn verdict_on(history: Str, packages: Str, options: Str) -> (Int, Text) {
+  write_file("history", history)
+  write_file("packages", "package,price,placements\n{packages}")
+  ran = run_command("history packages {options}")
+  expect ran.stderr == ""
+  (ran.exit_code, ran.stdout.split_text("\n\n").last() else "")
+}
+
+fn recommended(package: Str) -> Text { "Cheapest package that meets the goal: {package}\n" }
+
+fn caution_text(times: Int, figure: Str) -> Text {
+  """
+    Caution: it meets the goal only because issues were reused.
+    Counting only readers who have opened at least {times} issues, it gets {figure}.
+
+    """
+}
+
+test "three people who opened their one issue meet a goal only with a caution" with scenarios {
+  history = "reader,w1,w2,w3,w4\nAB12,-,-,-,1\nab12,-,-,-,1\nc,-,-,-,1\n"
+  with_tool(() => {
+    expect verdict_on(history, month, "--goal 3 --times 3")
+      == (0, recommended("Month, for 200.00") + caution_text(3, "0.00"))
+  })
+}
+
+test "a package with a caution stays recommended, though a dearer one needs none" with scenarios {
+  with_tool(() => {
+    expect verdict_on(young_history, month + footer, "--goal 2 --times 2")
+      == (0, recommended("Footer, for 70.00") + caution_text(2, "1.62"))
+  })
+}
+
+test "the caution's figure is rounded down under --exact too" with scenarios {
+  with_tool(() => {
+    expect verdict_on(young_history, footer, "--goal 2 --times 2 --exact")
+      == (0, recommended("Footer, for 70.00") + caution_text(2, "1.62"))
+  })
+}
+
+test "the caution's figure has commas" with scenarios {
+  rows = List.filled_by(1001, id => if id == 0 { "new,-,1" } else { "{id},1,1" })
+  with_tool(() => {
+    expect verdict_on("reader,a,b\n{rows.join("\n")}", "Both,1,2x100%", "--goal 1001 --times 2")
+      == (0, recommended("Both, for 1.00") + caution_text(2, "1,000.00"))
+  })
+}
+
+test "a share is still a share of the whole audience" with scenarios {
+  with_tool(() => {
+    expect verdict_on(young_history, month, "--goal 80% --times 2")
+      == (0, recommended("Month, for 200.00") + caution_text(2, "3.00"))
+  })
+}
+
+// Month gets just 3 such readers. Footer gets 13/8, which is 32.5% of the five.
+test "reaching the goal exactly needs no caution, but the smallest amount less does"
+    with scenarios {
+  with_tool(() => {
+    expect verdict_on(young_history, month + footer, "--goal 3 --times 2")
+      == (0, recommended("Month, for 200.00"))
+    expect verdict_on(young_history, footer, "--goal 32.5% --times 2")
+      == (0, recommended("Footer, for 70.00"))
+    expect verdict_on(young_history, footer, "--goal 32.5000000000000001% --times 2")
+      == (0, recommended("Footer, for 70.00") + caution_text(2, "1.62"))
+  })
+}
+
+test "there's no caution for a goal of once, of nobody, or that isn't met" with scenarios {
+  with_tool(() => {
+    expect verdict_on(young_history, month + footer, "--goal 5")
+      == (0, recommended("Month, for 200.00"))
+    expect verdict_on(young_history, month + footer, "--goal 0 --times 9223372036854775807")
+      == (0, recommended("Footer, for 70.00"))
+    expect verdict_on(young_history, month + footer, "--goal 5 --times 2")
+      == (1, "No package meets the goal.\n")
+  })
+}
+
 test "the help gives the real range of --times" with scenarios {
   with_tool(() => {
     expect run_command("--help").stdout.contains("N times (at least 1)")
@@ -294,14 +387,25 @@ fn expected_run(readers: [Reader], deals: [Deal], share: Share, times: GoalTimes
   enough.sort_by(at => deals[at].cents)
   best = enough.first()
     else return CommandResult { exit_code: 1, stdout: "{text}\nNo package meets the goal.\n" }
-  CommandResult {
-    stdout: "{text}\nCheapest package that meets the goal: P{best} for {places(deals[best].cents)}\n",
+  text += "\nCheapest package that meets the goal: P{best} for {places(deals[best].cents)}\n"
+  backed = formula.backed(readers, deals[best].chances, times)
+  if scaled(backed, 100, audience) < share {
+    text += without_layout(caution_text(times, places(scaled(backed, 100))))
   }
+
+  CommandResult { stdout: text }
 }
 
 // The examples above check the commas and the spacing.
 fn without_layout(text: Str) -> Text {
   text.replace(",", "").split('\n').map(line => line.words().list().join(" ")).join("\n")
+}
+
+fn real_run(readers: [Reader], deals: [Deal], share: Share, times: GoalTimes) -> CommandResult {
+  write_file("history", history_file(readers))
+  write_file("packages", packages_file(deals))
+  ran = run_command("history packages --goal {share}% --times {times}")
+  CommandResult { ..ran, stdout: without_layout(ran.stdout) }
 }
 
 test "the whole output is what the formula gives" (
@@ -312,10 +416,28 @@ test "the whole output is what the formula gives" (
 ) with scenarios {
   readers = others + [Reader { sent: 3, opened: 2 }]
   with_tool(() => {
-    write_file("history", history_file(readers))
-    write_file("packages", packages_file(deals))
-    ran = run_command("history packages --goal {share}% --times {times}")
-    expect CommandResult { ..ran, stdout: without_layout(ran.stdout) }
-      == expected_run(readers, deals, share, times)
+    expect real_run(readers, deals, share, times) == expected_run(readers, deals, share, times)
+  })
+}
+
+// Few of those runs have a caution, since it takes a short record and a goal in a narrow range.
+test "so it is for a young list, whose goals may need a caution" with scenarios {
+  readers = [(1, 1), (2, 1), (2, 2), (3, 2), (4, 3), (52, 1), (52, 52), (0, 0)].map(
+    ((sent, opened)) => Reader { sent, opened }
+  )
+  deals = [
+    Deal { cents: 151, chances: [100, 90, 100, 100, 75] },
+    Deal { cents: 150, chances: [80, 37.5, 100] },
+  ]
+  times = each(1..=3)
+  with_tool(() => {
+    var cautions = 0
+    for share in 0..=100 by 5 {
+      ran = real_run(readers, deals, share, times)
+      expect ran == expected_run(readers, deals, share, times)
+      if ran.stdout.contains("Caution") { cautions += 1 }
+    }
+
+    expect (cautions > 0) == (times > 1)
   })
 }

@@ -2,6 +2,7 @@
 import decimal
 import printf
 import unicode
+import ./fraction { Fraction }
 import ./goal { Goal }
 import ./history { History }
 import ./packages { Offer }
@@ -118,6 +119,12 @@ fn goal_row(goal: Goal, offer: Offer) -> List<Text> {
     offer.exposures.at_least(goal.times).to_two_places(:down),
     if goal.is_met_by(offer) { "yes" } else { "no" },
   ]
+}
+
+pub fn caution_lines(goal: Goal, readers: Fraction) -> Text {
+  figure = readers.to_two_places(:down)
+  "Caution: it meets the goal only because issues were reused.\n"
+    + "Counting only readers who have opened at least {goal.times} issues, it gets {figure}.\n"
 }
 
 fn hundredths(count: Int) -> Text { decimal.text(count, 2).with_commas() }
