@@ -29,6 +29,34 @@ pub spec fn expected_readers(groups: [Group], chances: [Percent], times: Int) ->
   }
 }
 
+// Adds up the chance of seeing the sponsor at least this many times, for just the readers who have
+// opened that many issues. Each of them counts as they do in `expected_readers`.
+pub spec fn expected_backed(groups: [Group], chances: [Percent], times: Int) -> Ratio {
+  backed = groups.filter(group => group.key.opened >= times)
+  expected_at_least(backed, longest_record(groups), chances, times)
+}
+
+pub spec fn expected_at_least(
+  groups: [Group],
+  longest: Int,
+  chances: [Percent],
+  times: Int,
+) -> Ratio {
+  Ratio {
+    top: groups.sum(group => weight(group, longest) * ways_to_see_often(group.key, chances, times)),
+    bottom: factorial(longest) * all_ways_to_notice(chances.size),
+  }
+}
+
+// Counts the cases in which a reader sees the sponsor at least `times` times.
+pub spec fn ways_to_see_often(habit: Habit, chances: [Percent], times: Int) -> Int {
+  decreases chances.size + 1 - times
+
+  if times > chances.size { return 0 }
+  ways_to_see(habit.opened, habit.sent - habit.opened, chances, 0, times)
+    + ways_to_see_often(habit, chances, times + 1)
+}
+
 // A reader's cases are counted out of the orders of their own issues. This scales them to those of
 // the longest record, so that groups can be added up.
 pub spec fn weight(group: Group, longest: Int) -> Int {

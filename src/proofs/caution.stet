@@ -1,0 +1,290 @@
+part of caution
+
+proof fn more_is_enough(fewer: Ratio, more: Ratio, goal: Goal, audience: Int) {
+  require fewer.is_at_most(more)
+  claim if is_enough(fewer, goal, audience) { is_enough(more, goal, audience) }
+}
+
+spec fn cases_of(group: Group, longest: Int, chances: [Percent], times: Int) -> Int {
+  weight(group, longest)
+    * ways_to_see(group.key.opened, group.key.sent - group.key.opened, chances, 0, times)
+}
+
+// A part of the audience may have shorter records than the whole, which only changes the scale.
+proof fn any_scale_will_do(
+  groups: [Group],
+  own: Int,
+  longest: Int,
+  chances: [Percent],
+  times: Int,
+) {
+  require own <= longest, every group in groups { group.key.sent <= own }
+  decreases groups.size
+  claim groups.sum(group => cases_of(group, longest, chances, times)) * factorial(own)
+    == groups.sum(group => cases_of(group, own, chances, times)) * factorial(longest)
+
+  if groups.last() is some(group) {
+    any_scale_will_do(groups[..groups.size - 1], own, longest, chances, times)
+    model.factorials_divide(group.key.sent, own)
+    model.factorials_divide(group.key.sent, longest)
+    prove weight(group, longest) * factorial(own) == weight(group, own) * factorial(longest)
+  }
+}
+
+proof fn split_tail(groups: [Group], longest: Int, chances: [Percent], times: Int) {
+  decreases groups.size
+  claim expected_at_least(groups, longest, chances, times).top
+    == if times > chances.size {
+      0
+    } else {
+      groups.sum(group => cases_of(group, longest, chances, times))
+        + expected_at_least(groups, longest, chances, times + 1).top
+    }
+
+  if groups.size > 0 {
+    split_tail(groups[..groups.size - 1], longest, chances, times)
+  }
+}
+
+proof fn tail_is_exact(
+  spread: Spread,
+  groups: [Group],
+  longest: Int,
+  chances: [Percent],
+  times: Int,
+) {
+  require times >= 0, longest >= longest_record(groups), is_exact(spread, groups, chances)
+  decreases chances.size + 1 - times
+
+  spec tail = Ratio { top: reached(spread, times), bottom: spread.scale.value() }
+  claim tail.is_equal_to(expected_at_least(groups, longest, chances, times))
+
+  split_tail(groups, longest, chances, times)
+  if times <= chances.size {
+    tail_is_exact(spread, groups, longest, chances, times + 1)
+    any_scale_will_do(groups, longest_record(groups), longest, chances, times)
+    prove spread.at(times).is_equal_to(expected_readers(groups, chances, times))
+    prove reached(spread, times) == spread.at(times).top + reached(spread, times + 1)
+    tops_add_up(
+      tail,
+      spread.at(times),
+      Ratio { top: reached(spread, times + 1), bottom: spread.scale.value() },
+      groups.sum(group => cases_of(group, longest, chances, times)),
+      expected_at_least(groups, longest, chances, times + 1).top,
+      factorial(longest) * all_ways_to_notice(chances.size),
+    )
+  }
+}
+
+// Unless an opened issue is reused, nobody sees the sponsor in more issues than they opened.
+proof fn draws_need_opens(opened: Int, ignored: Int, draws: Int, opens: Int) {
+  require opens > opened, opened == 0 or draws <= opened + ignored
+  decreases draws
+  claim ways_to_open(opened, ignored, draws, opens) == 0
+
+  if opened == 0 {
+    model.silent_readers_open_none(ignored, draws, opens)
+  } else if draws > 0 {
+    draws_need_opens(opened - 1, ignored, draws - 1, opens - 1)
+    draws_need_opens(opened, ignored - 1, draws - 1, opens)
+  }
+}
+
+proof fn sightings_need_opens(
+  opened: Int,
+  ignored: Int,
+  chances: [Percent],
+  noticed: Int,
+  times: Int,
+) {
+  require times > opened, opened == 0 or noticed + chances.size <= opened + ignored
+  decreases chances.size
+  claim ways_to_see(opened, ignored, chances, noticed, times) == 0
+
+  if chances.size == 0 {
+    draws_need_opens(opened, ignored, noticed, times)
+  } else {
+    sightings_need_opens(opened, ignored, chances[..chances.size - 1], noticed + 1, times)
+    sightings_need_opens(opened, ignored, chances[..chances.size - 1], noticed, times)
+  }
+}
+
+proof fn seeing_often_needs_opens(habit: Habit, chances: [Percent], times: Int) {
+  require times > habit.opened, habit.opened == 0 or chances.size <= habit.sent
+  decreases chances.size + 1 - times
+  claim ways_to_see_often(habit, chances, times) == 0
+
+  if times <= chances.size {
+    sightings_need_opens(habit.opened, habit.sent - habit.opened, chances, 0, times)
+    seeing_often_needs_opens(habit, chances, times + 1)
+  }
+}
+
+proof fn everyone_is_backed(groups: [Group], chances: [Percent], times: Int) {
+  require every group in groups {
+    group.key.opened == 0 or group.key.opened >= times or group.key.sent >= chances.size
+  }
+
+  claim expected_backed(groups, chances, times)
+    == expected_at_least(groups, longest_record(groups), chances, times)
+
+  prove every group in groups {
+    group.key.opened >= times or ways_to_see_often(group.key, chances, times) == 0
+  } by {
+    if group.key.opened < times { seeing_often_needs_opens(group.key, chances, times) }
+  }
+
+  filter_sum(
+    groups,
+    group => group.key.opened >= times,
+    group => weight(group, longest_record(groups)) * ways_to_see_often(group.key, chances, times),
+  )
+}
+
+proof fn enough_without_reuse(goal: Goal, offer: Offer, groups: [Group]) {
+  spec chances = offer.package.chances
+
+  require is_exact(offer.exposures, groups, chances), meets(offer, goal)
+
+  claim if goal.times == 1 or every group in groups { group.key.sent >= chances.size } {
+    is_enough(expected_backed(groups, chances, goal.times), goal, offer.exposures.readers)
+  }
+
+  if goal.times == 1 or every group in groups { group.key.sent >= chances.size } {
+    tail_is_exact(offer.exposures, groups, longest_record(groups), chances, goal.times)
+    everyone_is_backed(groups, chances, goal.times)
+    more_is_enough(
+      Ratio { top: reached(offer.exposures, goal.times), bottom: offer.exposures.scale.value() },
+      expected_backed(groups, chances, goal.times),
+      goal,
+      offer.exposures.readers,
+    )
+  }
+}
+
+// The rest shows that a reader's chances, over any range of frequencies, add up to at most 1.
+spec fn ways_to_open_in(opened: Int, ignored: Int, draws: Int, from: Int, to: Int) -> Int {
+  decreases to - from
+
+  if from >= to { return 0 }
+  ways_to_open(opened, ignored, draws, from) + ways_to_open_in(opened, ignored, draws, from + 1, to)
+}
+
+proof fn split_opening(opened: Int, ignored: Int, draws: Int, from: Int, to: Int) {
+  require opened >= 0, ignored >= 0
+  decreases to - from
+
+  spec sent = opened + ignored
+  claim ways_to_open_in(opened, ignored, draws, from, to)
+    == if draws <= 0 {
+      if from <= 0 < to { factorial(sent) } else { 0 }
+    } else if sent == 0 {
+      0
+    } else if draws > sent {
+      ways_to_open_in(opened, ignored, draws - sent, from - opened, to - opened)
+    } else {
+      opened * ways_to_open_in(opened - 1, ignored, draws - 1, from - 1, to - 1)
+        + ignored * ways_to_open_in(opened, ignored - 1, draws - 1, from, to)
+    }
+
+  if from < to { split_opening(opened, ignored, draws, from + 1, to) }
+}
+
+proof fn opening_is_at_most_certain(opened: Int, ignored: Int, draws: Int, from: Int, to: Int) {
+  require opened >= 0, ignored >= 0
+  decreases draws
+  claim ways_to_open_in(opened, ignored, draws, from, to) <= factorial(opened + ignored)
+
+  split_opening(opened, ignored, draws, from, to)
+  if draws > opened + ignored > 0 {
+    opening_is_at_most_certain(
+      opened,
+      ignored,
+      draws - opened - ignored,
+      from - opened,
+      to - opened,
+    )
+  } else if draws > 0 {
+    if opened > 0 {
+      opening_is_at_most_certain(opened - 1, ignored, draws - 1, from - 1, to - 1)
+    }
+
+    if ignored > 0 {
+      opening_is_at_most_certain(opened, ignored - 1, draws - 1, from, to)
+    }
+  }
+}
+
+spec fn ways_to_see_in(habit: Habit, chances: [Percent], noticed: Int, from: Int, to: Int) -> Int {
+  decreases to - from
+  claim if noticed == 0 and to == chances.size + 1 {
+    result == ways_to_see_often(habit, chances, from)
+  }
+
+  if from >= to { return 0 }
+  ways_to_see(habit.opened, habit.sent - habit.opened, chances, noticed, from)
+    + ways_to_see_in(habit, chances, noticed, from + 1, to)
+}
+
+proof fn split_seeing(habit: Habit, chances: [Percent], noticed: Int, from: Int, to: Int) {
+  decreases to - from
+  claim ways_to_see_in(habit, chances, noticed, from, to)
+    == if chances.last() is some(chance) {
+      chance.units * ways_to_see_in(habit, chances[..chances.size - 1], noticed + 1, from, to)
+        + (certain.units - chance.units) * ways_to_see_in(
+          habit,
+          chances[..chances.size - 1],
+          noticed,
+          from,
+          to,
+        )
+    } else {
+      ways_to_open_in(habit.opened, habit.sent - habit.opened, noticed, from, to)
+    }
+
+  if from < to { split_seeing(habit, chances, noticed, from + 1, to) }
+}
+
+proof fn seeing_is_at_most_certain(
+  habit: Habit,
+  chances: [Percent],
+  noticed: Int,
+  from: Int,
+  to: Int,
+) {
+  decreases chances.size
+  claim ways_to_see_in(habit, chances, noticed, from, to)
+    <= factorial(habit.sent) * all_ways_to_notice(chances.size)
+
+  split_seeing(habit, chances, noticed, from, to)
+  if chances.size == 0 {
+    opening_is_at_most_certain(habit.opened, habit.sent - habit.opened, noticed, from, to)
+  } else {
+    seeing_is_at_most_certain(habit, chances[..chances.size - 1], noticed + 1, from, to)
+    seeing_is_at_most_certain(habit, chances[..chances.size - 1], noticed, from, to)
+  }
+}
+
+proof fn each_counts_at_most_once(groups: [Group], longest: Int, chances: [Percent], times: Int) {
+  require every group in groups { group.value >= 0 and group.key.sent <= longest }
+  decreases groups.size
+  claim expected_at_least(groups, longest, chances, times)
+    .is_at_most(Ratio { top: groups.sum(group => group.value), bottom: 1 })
+
+  if groups.last() is some(group) {
+    each_counts_at_most_once(groups[..groups.size - 1], longest, chances, times)
+    seeing_is_at_most_certain(group.key, chances, 0, times, chances.size + 1)
+    model.factorials_divide(group.key.sent, longest)
+    prove weight(group, longest) * ways_to_see_often(group.key, chances, times)
+      <= group.value * factorial(longest) * all_ways_to_notice(chances.size)
+  }
+}
+
+proof fn backed_are_at_most_those_who_opened(groups: [Group], chances: [Percent], times: Int) {
+  require every group in groups { group.value >= 0 }
+  claim expected_backed(groups, chances, times)
+    .is_at_most(Ratio { top: readers_who_opened(groups, times), bottom: 1 })
+
+  backed = groups.filter(group => group.key.opened >= times)
+  each_counts_at_most_once(backed, longest_record(groups), chances, times)
+}
