@@ -40,7 +40,6 @@ pub fn caution_for(goal: Goal, history: History, offer: Offer) -> Fraction? {
   prove is_enough(as_ratio(backed), goal, history.audience) == backed.is_at_least(needed)
   proof more_is_enough(as_ratio(backed), expected, goal, history.audience)
   proof more_is_enough(expected, as_ratio(backed), goal, history.audience)
-  proof more_is_enough(expected, opened_enough, goal, history.audience)
   proof enough_without_reuse(goal, offer, groups)
   if backed.is_below(needed) { backed } else { none }
 }

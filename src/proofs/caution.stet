@@ -27,7 +27,6 @@ proof fn any_scale_will_do(
     any_scale_will_do(groups[..groups.size - 1], own, longest, chances, times)
     model.factorials_divide(group.key.sent, own)
     model.factorials_divide(group.key.sent, longest)
-    prove weight(group, longest) * factorial(own) == weight(group, own) * factorial(longest)
   }
 }
 
@@ -82,9 +81,7 @@ proof fn draws_need_opens(opened: Int, ignored: Int, draws: Int, opens: Int) {
   decreases draws
   claim ways_to_open(opened, ignored, draws, opens) == 0
 
-  if opened == 0 {
-    model.silent_readers_open_none(ignored, draws, opens)
-  } else if draws > 0 {
+  if opened > 0 and draws > 0 {
     draws_need_opens(opened - 1, ignored, draws - 1, opens - 1)
     draws_need_opens(opened, ignored - 1, draws - 1, opens)
   }
@@ -133,12 +130,6 @@ proof fn everyone_is_backed(groups: [Group], chances: [Percent], times: Int) {
   } by {
     if group.key.opened < times { seeing_often_needs_opens(group.key, chances, times) }
   }
-
-  filter_sum(
-    groups,
-    group => group.key.opened >= times,
-    group => weight(group, longest_record(groups)) * ways_to_see_often(group.key, chances, times),
-  )
 }
 
 proof fn enough_without_reuse(goal: Goal, offer: Offer, groups: [Group]) {
