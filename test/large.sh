@@ -35,3 +35,9 @@ sums=$(tr -d ',.%' < out | awk '
   inside && $1 ~ /^[0-9]+$/ { rows++; readers += $2; odds += $3 }
   END { printf "%d %d %d", rows, readers, odds }')
 [ "$sums" = "53 21450000 10000" ] || { echo "the frequencies don't add up: $sums"; exit 1; }
+
+# By the hypergeometric formula, 128,026.808 readers see Year at least 8 times, and 120,751.177 of
+# them have opened 8 issues.
+"$PROGRAM" history.csv packages.csv --goal 120752 --times 8 > out
+expect_line '^Year +4,000\.00 +128,026\.80 +yes$'
+expect_line '^Counting only readers who have opened at least 8 issues, it gets 120,751\.17\.$'

@@ -38,3 +38,8 @@ expect_answer 365 365 1 365          # a daily newsletter, sponsored for a year
 expect_answer 365 90 1 365 --exact   # a young list, so that everyone's issues are reused
 expect_answer 730 730 1 91           # a history that's much longer than the package
 expect_answer 104 104 500 104        # many packages
+
+# A caution takes a second forecast. By the hypergeometric formula, its figure is 10,716.077.
+expect_answer 365 365 1 365 --goal 80% --times 20
+tail -1 out | grep -qF 'at least 20 issues, it gets 10,716.07.' ||
+  { echo "expected a caution, but got: $(tail -1 out)"; exit 1; }
