@@ -38,12 +38,27 @@ That prints a table for each package, and ends like this:
 
 It exits with 1 if no package meets the goal, 2 for bad input, and 3 if output was lost.
 
+## The caution
+A reader who was sent fewer issues than a package has placements has their issues reused, so someone who opened their only issue is taken to open every one. That's a limit of the forecast: **reuse tends to understate how many readers are reached, and to overstate how many see the sponsor often.**
+
+So for a goal of N times, the recommended package is counted again, on just the readers who have opened at least N issues. Anyone else gets to N only by having an issue reused. If that smaller figure misses the goal, two lines follow the recommendation:
+
+    Cheapest package that meets the goal: Footer, for 70.00
+    Caution: it meets the goal only because issues were reused.
+    Counting only readers who have opened at least 2 issues, it gets 1.62.
+
+Your records then don't show the repeat sightings that you'd be promising. The package stays recommended, even if a dearer one would need no caution, and the exit code stays 0. A goal that's a share is still a share of the whole audience. There's never a caution for a goal of once, or when no issue was reused.
+
+Readers who have opened N issues count in full, even if their own issues are reused. So a figure with no caution may still be too high.
+
 ## The files
 Both are CSV, in UTF-8 and with commas. The history has a row for each current subscriber, under any anonymous id, and a column for each issue. A cell is `1` for opened, `0` for not opened, or `-` for not sent, as before they subscribed.
 
     reader,Jan 1,Jan 8,Jan 15,Jan 22
     r1,1,1,0,1
     r2,-,-,1,0
+
+Ids are compared as they're spelled, so `AB12` and `ab12` are two readers. If you join two exports, spell the ids alike, or one person will count twice.
 
 A package has a name, a price, and each placement's chance of being noticed by someone who opens its issue. `2x50%` is short for `50% 50%`.
 
@@ -54,7 +69,7 @@ A package has a name, a price, and each placement's chance of being noticed by s
 ## How it counts
 Readers who were sent as many issues, and opened as many, form a group. A package's placements fall in distinct issues, drawn at random from those that the reader was sent, and each is noticed independently. If a reader has too few issues, theirs are used again ([NOTES.md](NOTES.md) says why). All the arithmetic is exact, and only what's printed is rounded.
 
-A million readers of 52 issues take about a second and 170 MB. Long packages are slower, and use every core. On four cores, 365 placements in 365 issues take 2 seconds for 20,000 readers and 9 for 300,000, and 730 in 730 take 12 seconds for 20,000.
+A million readers of 52 issues take about a second and 170 MB. Long packages are slower, and use every core. On four cores, 365 placements in 365 issues take 2 seconds for 20,000 readers and 9 for 300,000, and 730 in 730 take 12 seconds for 20,000. With `--times 2` or more, checking for a caution can double that, if issues were reused.
 
 ## What's proved
 These hold for any history and any packages, if the program gets as far as an answer. It isn't proved that it never panics.
@@ -65,6 +80,7 @@ These hold for any history and any packages, if the program gets as far as an an
 - **Issues from before someone subscribed change nothing.** A `-` plays no part in a reader's group, and a package's figures depend only on its chances and on how many readers are in each group.
 - **Adding a placement never lowers reach,** wherever it goes in the package.
 - **The right package is chosen.** Every row of an accepted packages file is compared, with its own name and the price that was read from it. The one that's chosen meets the goal, and no cheaper one does. None is chosen only if none meets it. At the same price, more readers at the goal's frequency or above win, and then the earlier row.
+- **The caution is right.** For a package that meets the goal, there's a caution exactly when it would miss the goal on the readers who have opened that many issues, and its figure is exactly their part of the count. There's always one if the goal needs more readers than have opened that many. There's never one for a goal of once, or if everyone was sent issues enough. Printing it, and for the recommended package, is only tested.
 - **Rounding.** A table's rounded figures add up too. Each is within 0.01 of the exact one, and an "at least" figure is never above it. Sightings and the price per thousand are exact until they're rounded, and rounding one down, or to the nearest hundredth, gives the right number.
 
 The proofs start at the cells that Stet's CSV library finds, and stop at the numbers that are given to the report. They take that library's claims on trust, and those of Stet's big integers and parallel loops.
@@ -77,5 +93,6 @@ The big integers' greatest common divisor isn't proved, and fractions are reduce
 - Reading a price, a chance or a goal from its text, writing out `3x35%` as three placements, and giving each package the placements in its own row.
 - That the command passes the right files and options on, and its exit codes.
 - That each figure is printed in its place and rounded in the right direction, and the count of readers whose issues were reused. The whole output is compared with the textbook formula's, on generated histories of 52 issues. The layout and `--exact`, with its lowest terms, have only examples.
+- That the caution is printed for the recommended package alone, with its figure rounded down, and changes nothing else in the output or the exit code.
 - That adding a placement never lowers the readers who see the sponsor at least twice, or more often.
 - That the model itself says what's meant. The forecast is compared with playing out every draw for every possible reader of four issues, and with the textbook formula for up to 52.
