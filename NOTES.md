@@ -12,6 +12,8 @@ None.
 6. Adding a placement to a package never lowers its reach.
 7. The caution appears exactly when the recommended package would miss the goal on the readers who have really opened that many issues.
 8. The caution changes no figure, recommendation or exit code.
+9. The best mix is one that the card allows. If any allowed mix meets the goal, the best one does, and no cheaper one does.
+10. The best mix's figures are exactly those that it would get as a listed package.
 
 ## Other rules
 - A reader who was sent fewer issues than a package has placements stays in the audience, and their issues are reused: the placements that they'd notice use up all their issues, and then start again on the same ones. Stopping at their last one would count the rest as ignored, and dropping them would shrink the audience. The report says how many readers this affects, under the package's table.
@@ -26,10 +28,17 @@ None.
 - A package with more placements than the history has issues is refused, since it has no choice of distinct past issues.
 - A blank cell in the history is refused, since it could mean either "not opened" or "not sent". Rows with nothing in them are skipped.
 - `-` may stand anywhere, as for a paused subscription, and the order of the issues doesn't matter. Everyone who's listed and was sent an issue is in the audience, so former subscribers should be left off.
-- A reader, an issue or a package that's listed twice is refused. Spaces around a name are ignored, and case is ignored only in packages' names.
+- A reader, an issue, a package or a slot that's listed twice is refused. Spaces around a name are ignored, and case is ignored only in the names of packages and slots.
 - A history with no audience is refused, and so are a file with no packages and a package with no placements.
 - A chance needs its % sign, and may have 16 decimal places. A price has no currency sign, nothing between its thousands and at most two decimal places, so `1.500` is refused. It may be 0.
 - "At least" figures, reach and sightings are rounded down. Each frequency is the difference between two "at least" figures, so it may be rounded either way. The price per thousand is rounded to the nearest cent, and is `-` if nobody is reached.
 - The exact figures decide whether a goal is met, and reaching it exactly is enough.
 - Between packages at the same price, the one with more readers at the goal's frequency or above is chosen, and then the one that's listed first.
-- `--times` without `--goal` is refused.
+- `--times` or `--card` without `--goal` is refused, and so are `--most` without `--card` and a run with neither packages nor a card.
+- A mix has at least one placement, and no more than the history has issues or `--most` allows. It takes no more of a slot than are available, and costs the sum of their prices. `--most` doesn't affect listed packages.
+- Between mixes that meet the goal, the cheapest wins, and then the one with more readers at the goal's frequency or above. If none meets it, the one with the most such readers wins, and then the cheapest. A remaining tie goes to fewer placements, and then to more of the first slot on the card where the mixes differ.
+- The best mix is listed last, as the package `Best mix`, so a listed package wins an exact tie with it. Whether a mix would get a caution plays no part in choosing it.
+- With a card, a listed package that's named `Best mix` is refused, and names are compared as they are for one that's listed twice. A slot may have that name, or a package's.
+- A slot has one chance, so `2x50%` is refused on a card. A sold-out slot's row is checked like any other.
+- A card with nothing available is refused. So is one that allows more than 1,000,000 mixes after the limits on placements, before anything is forecast.
+- A number that's too large to hold is refused: over 9,223,372,036,854,775,807 available, or a best mix that costs more than a listed package can, which is 92,233,720,368,547,758.07.
