@@ -1,8 +1,9 @@
 // Reads the writer's CSV files.
 import csv
 import unicode
+import ./card { Available, Slot }
 import ./history { Habit, History, Mark }
-import ./packages { Package, parse_price }
+import ./packages { Package, Price, parse_price }
 import ./percent { Percent, parse_percent }
 
 pub data Mistake { line: Int?, message: Text }
@@ -203,14 +204,8 @@ pub fn read_packages(text: Str, issues: Size) -> List<Package> {
       and every i, package in packages { is_row_of(package, done[i]) }
 
     check_width(reader, header.size)
-    name = unicode.trim(reader.row[0])
-    if name.is_empty() { fail mistake(reader, "the package has no name") }
-    if not names.add(unicode.name_key(name)) {
-      fail mistake(reader, "package '{name}' is listed twice")
-    }
-
-    price = parse_price(reader.row[1].trim())
-      else fail mistake(reader, "'{reader.row[1]}' isn't a price such as 1200 or 99.50")
+    name = read_name(reader, "package", edit names)
+    price = read_price(reader)
     packages.push(Package { name, price, chances: read_chances(reader, issues) })
     spec done = done + [cells(reader)]
   }
@@ -220,6 +215,22 @@ pub fn read_packages(text: Str, issues: Size) -> List<Package> {
   }
 
   packages
+}
+
+// `seen` has the keys of the names in earlier rows.
+fn read_name(reader: csv.Reader, noun: Str, edit seen: Set<Text>) -> Text {
+  name = unicode.trim(reader.row[0])
+  if name.is_empty() { fail mistake(reader, "the {noun} has no name") }
+  if not seen.add(unicode.name_key(name)) {
+    fail mistake(reader, "{noun} '{name}' is listed twice")
+  }
+
+  name
+}
+
+fn read_price(reader: csv.Reader) -> Price {
+  parse_price(reader.row[1].trim())
+    else fail mistake(reader, "'{reader.row[1]}' isn't a price such as 1200 or 99.50")
 }
 
 // Reads a cell such as "60% 3x35%", which has four placements.
@@ -251,3 +262,32 @@ fn parse_placements(word: Str) -> (Int, Percent)? {
   if count < 1 { return none }
   (count, try parse_percent(after))
 }
+
+// The file has a row for each slot.
+pub fn read_slots(text: Str) -> List<Slot> {
+  var reader = csv.reader(text, ',')
+  header = read_header(edit reader)
+  if header.map(name => name.lower_ascii()) != ["slot", "price", "chance", "available"] {
+    fail mistake(reader, "the header should be 'slot,price,chance,available'")
+  }
+
+  var slots = List<Slot>(), names = Set<Text>()
+  while next_row(edit reader) {
+    check_width(reader, header.size)
+    name = read_name(reader, "slot", edit names)
+    price = read_price(reader)
+    chance = parse_percent(reader.row[2].trim())
+      else fail mistake(reader, "'{reader.row[2]}' isn't a chance from 0% to 100%, such as 60%")
+    available = parse_available(reader.row[3].trim())
+      else fail mistake(reader, "'{reader.row[3]}' isn't a number left to sell, such as 4 or 0")
+    slots.push(Slot { name, price, chance, available })
+  }
+
+  if not slots.any(slot => slot.available > 0) {
+    fail Mistake { line: none, message: "the card has nothing available" }
+  }
+
+  slots
+}
+
+fn parse_available(text: Str) -> Available? { Available.of(try text.to_int()) }
