@@ -1,8 +1,37 @@
-// A rate card: the single slots that a writer sells.
+// A rate card: the single slots that a writer sells, and the mixes that can be made of them.
 import ./packages { Price }
 import ./percent { Percent }
 
+pub const max_mixes = 1_000_000
+
 pub type Available = Int where it >= 0
+pub type Most = Int where it >= 1
 
 // The price and the chance are those of one placement.
 pub data Slot { name: Text, price: Price, chance: Percent, available: Available }
+
+pub data Card { slots: List<Slot>, most_placements: Size }
+
+// Each placement needs its own issue, and the writer may want fewer still.
+pub fn Card.new(take slots: List<Slot>, issues: Size, most: Most?) -> Card {
+  Card { slots, most_placements: min(issues, most else issues) }
+}
+
+// Stops counting at the limit, so it's quick however many mixes there are.
+pub fn Card.allows_more_than(self, limit: Size) -> Bool {
+  // `by_size[n]` is how many ways there are to take n placements from the slots so far.
+  var by_size = List.filled(@most_placements + 1, 0), mixes = 0
+  by_size[0] = 1
+  for slot in @slots {
+    for size in reverse 0..@most_placements {
+      if by_size[size] == 0 { continue }
+      for taken in 1..=min(slot.available, @most_placements - size) {
+        by_size[size + taken] += by_size[size]
+        mixes += by_size[size]
+        if mixes > limit { return true }
+      }
+    }
+  }
+
+  false
+}
