@@ -160,7 +160,7 @@ proof fn one_more_outcome(
 }
 
 // Returns the smallest factors that make two scales equal.
-fn factors_to_common_scale(a: Integer, b: Integer) -> (Integer, Integer) {
+pub fn factors_to_common_scale(a: Integer, b: Integer) -> (Integer, Integer) {
   proved require a.value() > 0 and b.value() > 0
   claim result.0.value() > 0 and result.1.value() > 0
   claim a.value() * result.0.value() == b.value() * result.1.value()
