@@ -12,10 +12,17 @@ pub data Slot { name: Text, price: Price, chance: Percent, available: Available 
 
 pub data Card { slots: List<Slot>, most_placements: Size }
 
+// The position on the card of each placement's slot, in the card's order. So `[0, 2, 2]` takes one
+// of the first slot and two of the third.
+pub type Mix = List<Size>
+
 // Each placement needs its own issue, and the writer may want fewer still.
 pub fn Card.new(take slots: List<Slot>, issues: Size, most: Most?) -> Card {
   Card { slots, most_placements: min(issues, most else issues) }
 }
+
+// This may be more than a Price can hold.
+pub fn Card.cents_for(self, mix: [Size]) -> i128 { mix.sum(at => i128(@slots[at].price.units)) }
 
 // Stops counting at the limit, so it's quick however many mixes there are.
 pub fn Card.allows_more_than(self, limit: Size) -> Bool {
