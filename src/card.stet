@@ -1,8 +1,9 @@
 // A rate card: the single slots that a writer sells, and the mixes that can be made of them.
-import ./packages { Price }
+import ./packages { Money, Package, Price }
 import ./percent { Percent }
 
 pub const max_mixes = 1_000_000
+pub const mix_name = "Best mix"
 
 pub type Available = Int where it >= 0
 pub type Most = Int where it >= 1
@@ -23,6 +24,12 @@ pub fn Card.new(take slots: List<Slot>, issues: Size, most: Most?) -> Card {
 
 // This may be more than a Price can hold.
 pub fn Card.cents_for(self, mix: [Size]) -> i128 { mix.sum(at => i128(@slots[at].price.units)) }
+
+// Returns none if the mix costs more than a package can.
+pub fn Card.package_for(self, mix: [Size]) -> Package? {
+  price = Money.units(try Int.of(@cents_for(mix)))
+  Package { name: mix_name, price, chances: mix.map(at => @slots[at].chance) }
+}
 
 // Stops counting at the limit, so it's quick however many mixes there are.
 pub fn Card.allows_more_than(self, limit: Size) -> Bool {

@@ -1,7 +1,7 @@
 // Reads the writer's CSV files.
 import csv
 import unicode
-import ./card { Available, Slot }
+import ./card { Available, Slot, mix_name }
 import ./history { Habit, History, Mark }
 import ./packages { Package, Price, parse_price }
 import ./percent { Percent, parse_percent }
@@ -179,7 +179,7 @@ pub spec fn is_row_of(package: Package, row: [List<u8>]) -> Bool {
 }
 
 // The file has a row for each package. `issues` is how many the history has.
-pub fn read_packages(text: Str, issues: Size) -> List<Package> {
+pub fn read_packages(text: Str, issues: Size, has_card: Bool = false) -> List<Package> {
   claim if succeeds {
     result.size > 0 and every package in result { 1 <= package.chances.size <= issues }
   }
@@ -205,6 +205,10 @@ pub fn read_packages(text: Str, issues: Size) -> List<Package> {
 
     check_width(reader, header.size)
     name = read_name(reader, "package", edit names)
+    if has_card and unicode.name_key(name) == unicode.name_key(mix_name) {
+      fail mistake(reader, "package '{name}' needs another name, since the card's mix has that one")
+    }
+
     price = read_price(reader)
     packages.push(Package { name, price, chances: read_chances(reader, issues) })
     spec done = done + [cells(reader)]

@@ -1,26 +1,41 @@
 // reach HISTORY PACKAGES [--goal READERS [--times N]] [--exact]
+// reach HISTORY [PACKAGES] --card CARD --goal READERS [--times N] [--most N] [--exact]
 //
 // Exits with 1 if no package meets the goal, 2 for bad input, and 3 if output was lost.
 import cli
 import io
 import system
+import ./card { Card, Mix, Most, max_mixes }
 import ./caution { caution_for }
 import ./goal { Goal, Target, Times }
+import ./history { History }
 import ./input { Mistake }
-import ./packages { forecast_offers }
-import ./report { Figures, caution_lines, goal_section, report }
+import ./packages { Package, forecast_offers }
+import ./report { Figures, caution_lines, goal_section, mix_section, report }
+import ./search { best_mix }
 
 // Works out how many different readers will see a sponsor, and how often.
 data Options {
   history: cli.File,  // CSV: reader, then each issue as 1 (opened), 0 (not opened) or - (not sent)
-  packages: cli.File,  // CSV: package,price,placements, with rows such as Month,400,60% 3x35%
+  packages: cli.File?,  // CSV: package,price,placements, with rows such as Month,400,60% 3x35%
+  card: cli.File?,  // CSV: slot,price,chance,available, to find the best mix of those slots
   goal: Target?,  // find the cheapest package that reaches this many readers, such as 500 or 40%
   times: Times?,  // count toward the goal only those who see the sponsor at least N times
+  most: Most?,  // hold a mix to N placements
   exact: Bool,  // print the readers and odds at each frequency as exact fractions
-} where times is none or goal is not none, "--times needs --goal"
+}
+  where times is none or goal is not none, "--times needs --goal",
+    card is none or goal is not none, "--card needs --goal",
+    most is none or card is not none, "--most needs --card",
+    packages is not none or card is not none, "PACKAGES or --card is needed"
 
 Options is cli.Cli {
-  history as "HISTORY", packages as "PACKAGES", goal as "--goal READERS", times as "--times N"
+  history as "HISTORY",
+  packages as "PACKAGES",
+  card as "--card CARD",
+  goal as "--goal READERS",
+  times as "--times N",
+  most as "--most N"
 }
 
 // Each case holds the message for the user.
@@ -34,14 +49,46 @@ fn load<T: Owned>(file: cli.File, parse: fn(Str) -> T fails Mistake) -> T {
   }
 }
 
+data Chosen { card: Card, mix: Mix, package: Package }
+
+fn choose_mix(file: cli.File, history: History, goal: Goal, most: Most?) -> Chosen {
+  card = Card(load(file, text => input.read_slots(text)), history.issues, most)
+  if card.allows_more_than(max_mixes) {
+    fail Failure.bad_input(
+      "{file}: the card allows more than {max_mixes.with_commas()} mixes, so use --most to allow fewer placements"
+    )
+  }
+
+  mix = best_mix(history, card, goal) else panic("a card has something available")
+  package = card.package_for(mix)
+    else fail Failure.bad_input("{file}: the best mix costs more than a package can")
+  Chosen { card, mix, package }
+}
+
 fn run(options: Options) -> u8 {
   history = load(options.history, text => input.read_history(text))
-  packages = load(options.packages, text => input.read_packages(text, history.issues))
+  var packages = List<Package>()
+  if options.packages is some(file) {
+    packages =
+      load(file, text => input.read_packages(text, history.issues, options.card is not none))
+  }
+
+  wanted = options.goal.map(target => Goal { target, times: options.times else 1 })
+  var chosen: Chosen? = none
+  if options.card is some(file) and wanted is some(goal) {
+    best = choose_mix(file, history, goal, options.most)
+    packages.push(best.package)
+    chosen = best
+  }
+
   offers = forecast_offers(history, packages)
   figures: Figures = if options.exact { :exact } else { :rounded }
   var text = report(history, offers, figures), exit_code: u8 = 0
-  if options.goal is some(target) {
-    goal = Goal { target, times: options.times else 1 }
+  if wanted is some(goal) {
+    if chosen is some(best) {
+      text += "\n{mix_section(best.card, best.mix, goal.is_met_by(offers[offers.size - 1]))}"
+    }
+
     cheapest = goal.find_cheapest(offers)
     text += "\n{goal_section(goal, offers, cheapest)}"
     if cheapest is none { exit_code = 1 }

@@ -441,3 +441,235 @@ test "so it is for a young list, whose goals may need a caution" with scenarios 
     expect (cautions > 0) == (times > 1)
   })
 }
+
+// The rest are runs with a rate card.
+const six_issues = """
+  reader,w1,w2,w3,w4,w5,w6
+  r1,1,1,1,1,1,1
+  r2,1,1,0,1,1,1
+  r3,1,0,1,0,1,0
+  r4,0,0,1,0,0,0
+  r5,0,0,0,0,0,0
+  r6,-,-,1,0,1,1
+  r7,-,-,-,-,1,0
+  r8,-,-,-,-,-,1
+  """
+
+const rate_card = """
+  slot,price,chance,available
+  Headline,50,80%,2
+  Middle,32.50,55%,3
+  Footer,14,25%,10
+  Takeover,1,100%,0
+  """
+
+fn run_with_card(history: Str, card: Str, arguments: Str) -> CommandResult {
+  write_file("history", history)
+  write_file("card", card)
+  run_command("history --card card {arguments}")
+}
+
+test "the best mix is listed last, and beats dearer packages" with scenarios {
+  stdout = """
+    Audience: 8 readers, from a history of 6 issues
+
+    Single: 1 placement for 50.00
+    Times seen  Readers    Odds  At least this often     Odds
+             0     4.20  52.50%                 8.00  100.00%
+             1     3.80  47.50%                 3.80   47.50%
+
+    Bundle: 2 placements for 85.00
+    Times seen  Readers    Odds  At least this often     Odds
+             0     2.56  31.94%                 8.00  100.00%
+             1     3.29  41.13%                 5.44   68.06%
+             2     2.15  26.93%                 2.15   26.93%
+    Issues were reused for 1 reader sent fewer than 2.
+
+    Best mix: 4 placements for 74.50
+    Times seen  Readers    Odds  At least this often     Odds
+             0     3.59  44.80%                 8.00  100.00%
+             1     2.95  36.88%                 4.41   55.20%
+             2     1.19  14.92%                 1.46   18.32%
+             3     0.25   3.15%                 0.27    3.40%
+             4     0.02   0.25%                 0.02    0.25%
+    Issues were reused for 2 readers sent fewer than 4.
+
+    Package   Price  Sightings  Readers reached  Per 1,000 reached
+    Single    50.00       3.80             3.80          13,157.89
+    Bundle    85.00       7.60             5.44          15,609.70
+    Best mix  74.50       6.17             4.41          16,867.92
+
+    Best mix: the cheapest that meets the goal
+    Slot    Placements   Each   Cost
+    Middle           1  32.50  32.50
+    Footer           3  14.00  42.00
+
+    Goal: seen at least once by 55% of the audience, on average
+    Package   Price  Readers  Meets the goal
+    Single    50.00     3.80  no
+    Bundle    85.00     5.44  yes
+    Best mix  74.50     4.41  yes
+
+    Cheapest package that meets the goal: Best mix, for 74.50
+
+    """
+  with_tool(() => {
+    write_file("packages", "package,price,placements\nSingle,50,80%\nBundle,85,2x80%\n")
+    expect run_with_card(six_issues, rate_card, "packages --goal 55%") == CommandResult { stdout }
+  })
+}
+
+test "--most holds the mix, but not a listed package" with scenarios {
+  stdout = """
+    Audience: 8 readers, from a history of 6 issues
+
+    Launch: 3 placements for 150.00
+    Times seen  Readers    Odds  At least this often     Odds
+             0     2.10  26.20%                 8.00  100.00%
+             1     2.58  32.28%                 5.90   73.80%
+             2     2.34  29.20%                 3.32   41.52%
+             3     0.98  12.32%                 0.98   12.32%
+    Issues were reused for 2 readers sent fewer than 3.
+
+    Best mix: 2 placements for 100.00
+    Times seen  Readers    Odds  At least this often     Odds
+             0     2.56  31.94%                 8.00  100.00%
+             1     3.29  41.13%                 5.44   68.06%
+             2     2.15  26.93%                 2.15   26.93%
+    Issues were reused for 1 reader sent fewer than 2.
+
+    Package    Price  Sightings  Readers reached  Per 1,000 reached
+    Launch    150.00      10.21             5.90          25,403.21
+    Best mix  100.00       7.60             5.44          18,364.35
+
+    Best mix: the closest, since no mix meets the goal
+    Slot      Placements   Each    Cost
+    Headline           2  50.00  100.00
+
+    Goal: seen at least once by 70% of the audience, on average
+    Package    Price  Readers  Meets the goal
+    Launch    150.00     5.90  yes
+    Best mix  100.00     5.44  no
+
+    Cheapest package that meets the goal: Launch, for 150.00
+
+    """
+  with_tool(() => {
+    write_file("packages", "package,price,placements\nLaunch,150,2x80% 55%\n")
+    expect run_with_card(six_issues, rate_card, "packages --goal 70% --most 2")
+      == CommandResult { stdout }
+  })
+}
+
+test "a card needs no packages, and gives its closest mix if none meets the goal" with scenarios {
+  stdout = """
+    Audience: 8 readers, from a history of 6 issues
+
+    Best mix: 6 placements for 211.50
+    Times seen  Readers    Odds  At least this often     Odds
+             0     1.53  19.06%                 8.00  100.00%
+             1     1.45  18.11%                 6.47   80.94%
+             2     1.85  23.13%                 5.02   62.83%
+             3     1.72  21.50%                 3.17   39.70%
+             4     1.02  12.75%                 1.45   18.20%
+             5     0.38   4.79%                 0.43    5.45%
+             6     0.05   0.66%                 0.05    0.66%
+    Issues were reused for 3 readers sent fewer than 6.
+
+    Package    Price  Sightings  Readers reached  Per 1,000 reached
+    Best mix  211.50      16.62             6.47          32,660.78
+
+    Best mix: the closest, since no mix meets the goal
+    Slot      Placements   Each    Cost
+    Headline           2  50.00  100.00
+    Middle             3  32.50   97.50
+    Footer             1  14.00   14.00
+
+    Goal: seen at least once by 7 readers, on average
+    Package    Price  Readers  Meets the goal
+    Best mix  211.50     6.47  no
+
+    No package meets the goal.
+
+    """
+  with_tool(() => {
+    expect run_with_card(six_issues, rate_card, "--goal 7")
+      == CommandResult { exit_code: 1, stdout }
+  })
+}
+
+test "a mix that rests on reused issues gets the caution" with scenarios {
+  history = "reader,w1,w2,w3\nr1,1,1,0\nr2,-,-,1\nr3,-,-,1\nr4,-,-,-\n"
+  card = "slot,price,chance,available\nHeadline,50,100%,1\nFooter,20,50%,3\n"
+  stdout = """
+    Audience: 3 readers, from a history of 3 issues
+    Left out: 1 reader with no issues sent yet
+
+    Best mix: 3 placements for 60.00
+    Times seen  Readers  Odds  At least this often  Odds
+             0      1/2   1/6                    3     1
+             1      5/4  5/12                  5/2   5/6
+             2        1   1/3                  5/4  5/12
+             3      1/4  1/12                  1/4  1/12
+    Issues were reused for 2 readers sent fewer than 3.
+
+    Package   Price  Sightings  Readers reached  Per 1,000 reached
+    Best mix  60.00       4.00             2.50          24,000.00
+
+    Best mix: the cheapest that meets the goal
+    Slot    Placements   Each   Cost
+    Footer           3  20.00  60.00
+
+    Goal: seen at least 2 times by 1 reader, on average
+    Package   Price  Readers  Meets the goal
+    Best mix  60.00     1.25  yes
+
+    Cheapest package that meets the goal: Best mix, for 60.00
+    Caution: it meets the goal only because issues were reused.
+    Counting only readers who have opened at least 2 issues, it gets 0.25.
+
+    """
+  with_tool(() => {
+    expect run_with_card(history, card, "--goal 1 --times 2 --exact") == CommandResult { stdout }
+  })
+}
+
+test "a listed package wins a tie with the best mix" with scenarios {
+  history = "reader,w1,w2,w3,w4\nr1,1,1,1,1\nr2,1,1,1,1\nr3,1,1,1,1\nr4,1,1,1,1\n"
+  card =
+    "slot,price,chance,available\nFooter,10,50%,4\nThanks,0,0%,2\nLeft,20,75%,1\nRight,20,75%,1\n"
+  stdout = """
+    Audience: 4 readers, from a history of 4 issues
+
+    Pair: 2 placements for 20.00
+    Times seen  Readers    Odds  At least this often     Odds
+             0     1.00  25.00%                 4.00  100.00%
+             1     2.00  50.00%                 3.00   75.00%
+             2     1.00  25.00%                 1.00   25.00%
+
+    Best mix: 1 placement for 20.00
+    Times seen  Readers    Odds  At least this often     Odds
+             0     1.00  25.00%                 4.00  100.00%
+             1     3.00  75.00%                 3.00   75.00%
+
+    Package   Price  Sightings  Readers reached  Per 1,000 reached
+    Pair      20.00       4.00             3.00           6,666.67
+    Best mix  20.00       3.00             3.00           6,666.67
+
+    Best mix: the cheapest that meets the goal
+    Slot  Placements   Each   Cost
+    Left           1  20.00  20.00
+
+    Goal: seen at least once by 3 readers, on average
+    Package   Price  Readers  Meets the goal
+    Pair      20.00     3.00  yes
+    Best mix  20.00     3.00  yes
+
+    Cheapest package that meets the goal: Pair, for 20.00
+
+    """
+  with_tool(() => {
+    write_file("packages", "package,price,placements\nPair,20,2x50%\n")
+    expect run_with_card(history, card, "packages --goal 3") == CommandResult { stdout }
+  })
+}

@@ -2,6 +2,7 @@
 import decimal
 import printf
 import unicode
+import ./card { Card, Slot, mix_name }
 import ./fraction { Fraction }
 import ./goal { Goal }
 import ./history { History }
@@ -88,6 +89,27 @@ fn comparison_row(offer: Offer) -> List<Text> {
     offer.exposures.sightings().to_two_places(:down),
     offer.exposures.at_least(1).to_two_places(:down),
     offer.price_per_thousand().map(price => price.to_two_places(:half_up)) else "-",
+  ]
+}
+
+pub fn mix_section(card: Card, mix: [Size], meets_goal: Bool) -> Text {
+  why = if meets_goal {
+    "the cheapest that meets the goal"
+  } else {
+    "the closest, since no mix meets the goal"
+  }
+
+  header: List<Text> = ["Slot", "Placements", "Each", "Cost"]
+  rows = mix.chunks_by(at => at).map(run => slot_row(card.slots[run[0]], run.size))
+  "{mix_name}: {why}\n" + unicode.format_table([header] + rows, [:left, :right, :right, :right])
+}
+
+fn slot_row(slot: Slot, placements: Size) -> List<Text> {
+  [
+    slot.name,
+    placements.with_commas(),
+    slot.price.text().with_commas(),
+    (slot.price * placements).text().with_commas(),
   ]
 }
 
