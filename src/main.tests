@@ -673,3 +673,140 @@ test "a listed package wins a tie with the best mix" with scenarios {
     expect run_with_card(history, card, "packages --goal 3") == CommandResult { stdout }
   })
 }
+
+const half_year = """
+  reader,w1,w2,w3,w4,w5,w6,w7,w8,w9,w10,w11,w12,w13,w14,w15,w16,w17,w18,w19,w20,w21,w22,w23,w24,w25,w26
+  r1,0,0,0,0,1,0,1,1,1,1,0,0,0,0,1,1,0,0,0,0,1,0,0,0,1,0
+  r2,0,0,0,0,0,0,0,0,0,0,0,0,0,0,0,0,0,0,0,0,0,0,0,0,0,0
+  r3,-,0,0,0,0,0,0,0,1,0,0,0,0,0,1,0,0,0,0,0,0,0,0,0,0,1
+  r4,0,1,1,1,1,1,1,1,1,0,1,1,1,1,1,1,1,0,1,1,1,1,1,1,1,1
+  r5,1,0,1,1,1,0,1,1,1,0,1,0,1,1,1,1,0,1,0,1,1,1,0,1,1,1
+  r6,0,1,1,1,1,1,0,1,0,0,1,1,1,1,1,0,1,1,1,1,1,0,1,1,1,0
+  r7,0,0,1,0,0,0,0,0,1,1,0,0,0,0,1,0,0,0,0,0,0,0,0,1,0,0
+  r8,-,-,-,1,0,1,1,1,1,0,0,0,1,1,0,1,0,1,1,1,0,1,0,0,0,0
+  r9,0,0,0,0,0,1,0,0,0,0,0,0,0,0,0,1,0,0,0,1,0,0,0,0,1,0
+  r10,-,-,-,-,-,-,-,-,-,-,-,-,-,-,-,1,0,1,0,1,1,1,1,1,1,1
+  r11,-,-,-,-,-,-,-,1,1,0,0,1,1,0,1,1,1,1,1,1,1,1,0,1,1,1
+  r12,1,0,0,1,1,1,1,0,1,1,1,1,0,1,1,1,1,1,1,1,1,0,1,0,1,1
+  """
+
+test "the best mix of four slots over half a year" with scenarios {
+  card = """
+    slot,price,chance,available
+    Headline,400,80%,6
+    Middle,230,55%,26
+    Footer,135,30%,26
+    Classified,60,12.5%,26
+    """
+  stdout = """
+    Audience: 12 readers, from a history of 26 issues
+
+    Best mix: 11 placements for 2,190.00
+    Times seen  Readers    Odds  At least this often     Odds
+             0     2.38  19.79%                12.00  100.00%
+             1     1.89  15.79%                 9.62   80.21%
+             2     1.71  14.22%                 7.73   64.42%
+             3     1.80  14.97%                 6.02   50.20%
+             4     1.80  15.01%                 4.22   35.23%
+             5     1.37  11.41%                 2.42   20.22%
+             6     0.73   6.08%                 1.05    8.81%
+             7     0.26   2.17%                 0.32    2.73%
+             8     0.06   0.49%                 0.06    0.56%
+             9     0.00   0.07%                 0.00    0.07%
+            10     0.00   0.00%                 0.00    0.00%
+            11     0.00   0.00%                 0.00    0.00%
+
+    Package      Price  Sightings  Readers reached  Per 1,000 reached
+    Best mix  2,190.00      31.49             9.62         227,522.07
+
+    Best mix: the cheapest that meets the goal
+    Slot        Placements    Each      Cost
+    Middle               9  230.00  2,070.00
+    Classified           2   60.00    120.00
+
+    Goal: seen at least 3 times by 50% of the audience, on average
+    Package      Price  Readers  Meets the goal
+    Best mix  2,190.00     6.02  yes
+
+    Cheapest package that meets the goal: Best mix, for 2,190.00
+
+    """
+  with_tool(() => {
+    expect run_with_card(half_year, card, "--goal 50% --times 3") == CommandResult { stdout }
+  })
+}
+
+test "a card with too many mixes is refused, until --most holds them down" with scenarios {
+  rows = List.filled_by(7, at => "Slot {at + 1},{at + 1}0,{at + 1}0%,26")
+  card = "slot,price,chance,available\n{rows.join("\n")}"
+  with_tool(() => {
+    expect run_with_card(half_year, card, "--goal 50%") == refusal(
+      "card: the card allows more than 1,000,000 mixes, so use --most to allow fewer placements"
+    )
+    expect run_with_card(half_year, card, "--goal 50% --most 3").exit_code == 0
+  })
+}
+
+test "only with a card is a package named Best mix refused" with scenarios {
+  with_tool(() => {
+    write_file("packages", "package,price,placements\nbest MIX,50,80%\n")
+    expect run_with_card(six_issues, rate_card, "packages --goal 50%") == refusal(
+      "packages, line 2: package 'best MIX' needs another name, since the card's mix has that one"
+    )
+    expect run_command("history packages --goal 1").stdout.ends_with(": best MIX, for 50.00\n")
+  })
+}
+
+test "options that are missing another, or out of range, are refused" with scenarios {
+  (arguments, reason) = each(
+    ("packages --card card", "--card needs --goal"),
+    ("packages --goal 1 --most 2", "--most needs --card"),
+    ("--goal 1", "PACKAGES or --card is needed"),
+    ("--card card --goal 1 --most 0", "--most"),
+  )
+  with_tool(() => {
+    write_file("card", rate_card)
+    refused = run_command("history {arguments}")
+    expect refused.exit_code == 2 and refused.stdout == "" and refused.stderr.contains(reason)
+  })
+}
+
+fn run_with_slots(rows: Str, arguments: Str) -> CommandResult {
+  run_with_card(six_issues, "slot,price,chance,available\n{rows}", arguments)
+}
+
+test "a bad card is refused, with the file and the line" with scenarios {
+  with_tool(() => {
+    expect run_with_slots("A,1,5%,1\nB,1,5%,-1", "--goal 1")
+      == refusal("card, line 3: '-1' isn't a number left to sell, such as 4 or 0")
+    expect run_with_slots("A,1,5%,0", "--goal 1") == refusal("card: the card has nothing available")
+  })
+}
+
+test "a price that's too large to hold is refused only if it's the best mix's" with scenarios {
+  rows = "Dear,92233720368547758.07,50%,9223372036854775807"
+  with_tool(() => {
+    expect run_with_slots(rows, "--goal 1").stdout.ends_with(", for 92,233,720,368,547,758.07\n")
+    expect run_with_slots(rows, "--goal 3")
+      == refusal("card: the best mix costs more than a package can")
+  })
+}
+
+test "a slot's costs have commas, and its name can't send escapes to the terminal" with scenarios {
+  with_tool(() => {
+    expect run_with_slots("A\u{1b}[2J,1200,50%,2", "--goal 3").stdout
+      .contains("\nA\u{fffd}[2J           2  1,200.00  2,400.00\n")
+  })
+}
+
+test "a damaged card is refused or searched, with no panic" (position: u16, new_byte: u8?)
+    with scenarios {
+  with_tool(() => {
+    ran = run_with_card(six_issues, damaged(rate_card, position, new_byte), "--goal 55%")
+    if ran.exit_code == 2 {
+      expect ran.stdout == "" and ran.stderr.starts_with("reach: card")
+    } else {
+      expect ran.exit_code == u8(ran.stdout.contains("Best mix: the closest")) and ran.stderr == ""
+    }
+  })
+}
