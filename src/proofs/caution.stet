@@ -5,7 +5,7 @@ proof fn more_is_enough(fewer: Ratio, more: Ratio, goal: Goal, audience: Int) {
   claim if is_enough(fewer, goal, audience) { is_enough(more, goal, audience) }
 }
 
-spec fn cases_of(group: Group, longest: Int, chances: [Percent], times: Int) -> Int {
+pub spec fn cases_of(group: Group, longest: Int, chances: [Percent], times: Int) -> Int {
   weight(group, longest)
     * ways_to_see(group.key.opened, group.key.sent - group.key.opened, chances, 0, times)
 }
@@ -30,7 +30,7 @@ proof fn any_scale_will_do(
   }
 }
 
-proof fn split_tail(groups: [Group], longest: Int, chances: [Percent], times: Int) {
+pub proof fn split_tail(groups: [Group], longest: Int, chances: [Percent], times: Int) {
   decreases groups.size
   claim expected_at_least(groups, longest, chances, times).top
     == if times > chances.size {

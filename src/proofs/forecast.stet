@@ -245,7 +245,7 @@ proof fn noticing_is_exact(
   }
 }
 
-proof fn nobody_opens_more(groups: [Group], longest: Int, draws: Int, opens: Int) {
+pub proof fn nobody_opens_more(groups: [Group], longest: Int, draws: Int, opens: Int) {
   require 0 <= draws < opens
   claim all_ways_to_open(groups, longest, draws, opens) == 0
 

@@ -127,7 +127,7 @@ pub spec fn all_ways_to_open(groups: [Group], longest: Int, draws: Int, opens: I
   )
 }
 
-spec fn all_ways_to_see(
+pub spec fn all_ways_to_see(
   groups: [Group],
   longest: Int,
   chances: [Percent],
@@ -161,7 +161,13 @@ pub spec fn ways_by_noticing(
     )
 }
 
-proof fn split_seeing(groups: [Group], longest: Int, chances: [Percent], noticed: Int, times: Int) {
+pub proof fn split_seeing(
+  groups: [Group],
+  longest: Int,
+  chances: [Percent],
+  noticed: Int,
+  times: Int,
+) {
   require chances.size > 0
   decreases groups.size
 
