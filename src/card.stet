@@ -19,14 +19,46 @@ pub type Mix = List<Size>
 
 // Each placement needs its own issue, and the writer may want fewer still.
 pub fn Card.new(take slots: List<Slot>, issues: Size, most: Most?) -> Card {
+  claim result.slots == old slots and result.most_placements <= issues
+  claim every placements in 0..=issues {
+    (placements <= result.most_placements) == (most is not some(limit) or placements <= limit)
+  }
+
   Card { slots, most_placements: min(issues, most else issues) }
 }
 
+pub spec fn Card.allows(self, mix: [Size]) -> Bool {
+  1 <= mix.size <= @most_placements
+    and (every i in 1..mix.size { mix[i - 1] <= mix[i] })
+    and (every at in mix { at < @slots.size })
+    and every at, slot in @slots { mix.count_of(at) <= slot.available }
+}
+
+pub spec fn Card.chances_of(self, mix: [Size]) -> [Percent] {
+  mix.map(at => if at < @slots.size { @slots[at].chance } else { 0 })
+}
+
+// The sum of the placements' prices, in cents.
+pub spec fn Card.cost_of(self, mix: [Size]) -> Int {
+  mix.sum(at => if at < @slots.size { @slots[at].price.units } else { 0 })
+}
+
 // This may be more than a Price can hold.
-pub fn Card.cents_for(self, mix: [Size]) -> i128 { mix.sum(at => i128(@slots[at].price.units)) }
+pub fn Card.cents_for(self, mix: [Size]) -> i128 {
+  proved require @allows(mix)
+  claim result == @cost_of(mix)
+
+  mix.sum(at => i128(@slots[at].price.units))
+}
 
 // Returns none if the mix costs more than a package can.
 pub fn Card.package_for(self, mix: [Size]) -> Package? {
+  proved require @allows(mix)
+  claim (result is none) == (@cost_of(mix) > Int.max_value())
+  claim if result is some(package) {
+    package.price.units == @cost_of(mix) and package.chances == @chances_of(mix)
+  }
+
   price = Money.units(try Int.of(@cents_for(mix)))
   Package { name: mix_name, price, chances: mix.map(at => @slots[at].chance) }
 }

@@ -1,6 +1,6 @@
 part of caution
 
-proof fn more_is_enough(fewer: Ratio, more: Ratio, goal: Goal, audience: Int) {
+pub proof fn more_is_enough(fewer: Ratio, more: Ratio, goal: Goal, audience: Int) {
   require fewer.is_at_most(more)
   claim if is_enough(fewer, goal, audience) { is_enough(more, goal, audience) }
 }
@@ -45,7 +45,7 @@ pub proof fn split_tail(groups: [Group], longest: Int, chances: [Percent], times
   }
 }
 
-proof fn tail_is_exact(
+pub proof fn tail_is_exact(
   spread: Spread,
   groups: [Group],
   longest: Int,
