@@ -223,6 +223,9 @@ pub fn read_packages(text: Str, issues: Size, has_card: Bool = false) -> List<Pa
 
 // `seen` has the keys of the names in earlier rows.
 fn read_name(reader: csv.Reader, noun: Str, edit seen: Set<Text>) -> Text {
+  proved require reader.row.size > 0
+  claim if succeeds { result == unicode.trim(reader.row[0]) }
+
   name = unicode.trim(reader.row[0])
   if name.is_empty() { fail mistake(reader, "the {noun} has no name") }
   if not seen.add(unicode.name_key(name)) {
@@ -267,8 +270,30 @@ fn parse_placements(word: Str) -> (Int, Percent)? {
   (count, try parse_percent(after))
 }
 
+pub spec fn is_row_of_slot(slot: Slot, row: [List<u8>]) -> Bool {
+  row.size == 4
+    and is_utf8(row[0])
+    and is_utf8(row[1])
+    and is_utf8(row[2])
+    and is_utf8(row[3])
+    and slot.name == unicode.trim(row[0])
+    and parse_price(row[1].trim()) == slot.price
+    and parse_percent(row[2].trim()) == slot.chance
+    and parse_available(row[3].trim()) == slot.available
+}
+
 // The file has a row for each slot.
 pub fn read_slots(text: Str) -> List<Slot> {
+  claim if succeeds {
+    any slot in result { slot.available > 0 }
+  }
+
+  // No slot is left out of the search, or given another's figures.
+  claim if succeeds {
+    result.size == rows_of(text).size
+      and every i, slot in result { is_row_of_slot(slot, rows_of(text)[i]) }
+  }
+
   var reader = csv.reader(text, ',')
   header = read_header(edit reader)
   if header.map(name => name.lower_ascii()) != ["slot", "price", "chance", "available"] {
@@ -276,7 +301,11 @@ pub fn read_slots(text: Str) -> List<Slot> {
   }
 
   var slots = List<Slot>(), names = Set<Text>()
+  spec var done = List<List<List<u8>>>()
   while next_row(edit reader) {
+    invariant is_plain_csv(reader) and done + rows_left(reader) == rows_of(text)
+    invariant slots.size == done.size and every i, each in slots { is_row_of_slot(each, done[i]) }
+
     check_width(reader, header.size)
     name = read_name(reader, "slot", edit names)
     price = read_price(reader)
@@ -284,7 +313,10 @@ pub fn read_slots(text: Str) -> List<Slot> {
       else fail mistake(reader, "'{reader.row[2]}' isn't a chance from 0% to 100%, such as 60%")
     available = parse_available(reader.row[3].trim())
       else fail mistake(reader, "'{reader.row[3]}' isn't a number left to sell, such as 4 or 0")
-    slots.push(Slot { name, price, chance, available })
+    slot = Slot { name, price, chance, available }
+    prove is_row_of_slot(slot, cells(reader))
+    slots.push(slot)
+    spec done = done + [cells(reader)]
   }
 
   if not slots.any(slot => slot.available > 0) {
