@@ -63,8 +63,8 @@ pub spec fn is_no_worse(ours: Standing, theirs: Standing) -> Bool {
   }
 }
 
-// However a mix that the card allows would be forecast as a listed package, it can't undercut the
-// best one.
+// The writer can't do better by listing one of the card's mixes as a package: if that meets the
+// goal, so does the best mix, and it costs no more.
 pub proof fn no_listed_mix_is_a_better_buy(
   history: History,
   card: Card,
@@ -80,6 +80,7 @@ pub proof fn no_listed_mix_is_a_better_buy(
     meets(ours, goal) and ours.package.price <= theirs.package.price
   }
 
+  // Each of them meets the goal as a package just when it does by the model's count.
   listing_meets_goal(ours, history, card, goal, mix)
   listing_meets_goal(theirs, history, card, goal, rival)
 }
@@ -127,11 +128,6 @@ fn Search.try_longer(self, mix: [Size], outlook: Outlook, edit best: Candidate?)
 
   if mix.size >= @card.most_placements { return }
   for at in (mix.last() else 0)..@card.slots.size {
-    invariant if best is some(leader) { @is_right(leader) }
-    invariant every rival: Mix {
-      if @has_matched(old best, rival) { @has_matched(best, rival) }
-    }
-
     invariant every rival: Mix {
       if @goes_on_from(rival, mix) and rival[mix.size] < at { @has_matched(best, rival) }
     }
@@ -182,7 +178,6 @@ fn Search.keep_better(self, edit best: Candidate?, take candidate: Candidate) {
 
   if best is some(leader) {
     proof figures_decide(self, candidate, leader)
-    proof figures_decide(self, leader, candidate)
     if not candidate.beats(leader) { return }
     prove every rival: Mix {
       if @has_matched(best, rival) {

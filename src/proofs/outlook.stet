@@ -81,14 +81,6 @@ proof fn one_more_part(
   require after.size == before.size + 1, after[before.size].value() == last.top * last_factor
   require every n, part in before { after[n].value() == part.value() * factor }
   claim are_parts_of(after, scale * factor, groups, [], times)
-
-  prove every n, part in after {
-    Ratio { top: part.value(), bottom: scale * factor }.is_equal_to(
-      expected_often(groups, [], n, times)
-    )
-  } by {
-    cases n < before.size
-  }
 }
 
 proof fn nobody_sees_more(
@@ -126,7 +118,6 @@ proof fn split_often(
 
   if times <= chances.size + noticed + 1 {
     split_often(groups, chances, chance, noticed, times + 1)
-    prove (chances + [chance])[..chances.size] == chances
     split_seeing(groups, longest_record(groups), chances + [chance], noticed, times)
     if times > chances.size + noticed {
       nobody_sees_more(groups, longest_record(groups), chances, noticed, times)

@@ -38,8 +38,6 @@ proof fn next_is_available(search: Search, rival: [Size], mix: [Size], at: Size)
   require search.goes_on_from(rival, mix), rival[mix.size] == at
   claim at < search.card.slots.size and mix.count_of(at) < search.card.slots[at].available
   claim rival == mix + [at] or search.goes_on_from(rival, mix + [at])
-
-  prove rival == mix + [at] + rival[mix.size + 1..]
 }
 
 proof fn longer_is_allowed(card: Card, mix: [Size], at: Size) {
@@ -49,26 +47,13 @@ proof fn longer_is_allowed(card: Card, mix: [Size], at: Size) {
   claim card.chances_of(mix + [at]) == card.chances_of(mix) + [card.slots[at].chance]
 }
 
-proof fn at_most_passes_on(a: Ratio, b: Ratio, c: Ratio) {
-  claim if a.is_at_most(b) and b.is_at_most(c) { a.is_at_most(c) }
-}
-
 proof fn no_worse_passes_on(a: Standing, b: Standing, c: Standing) {
   claim if is_no_worse(a, b) and is_no_worse(b, c) { is_no_worse(a, c) }
-
-  at_most_passes_on(c.readers, b.readers, a.readers)
-  at_most_passes_on(a.readers, c.readers, b.readers)
-  at_most_passes_on(b.readers, a.readers, c.readers)
 }
 
 proof fn equals_compare_alike(a: Ratio, b: Ratio, like_a: Ratio, like_b: Ratio) {
   require a.is_equal_to(like_a), b.is_equal_to(like_b)
   claim a.is_at_most(b) == like_a.is_at_most(like_b)
-
-  at_most_passes_on(like_a, a, b)
-  at_most_passes_on(like_a, b, like_b)
-  at_most_passes_on(a, like_a, like_b)
-  at_most_passes_on(a, like_b, b)
 }
 
 proof fn figures_decide(search: Search, a: Candidate, b: Candidate) {
@@ -79,7 +64,6 @@ proof fn figures_decide(search: Search, a: Candidate, b: Candidate) {
   ours = search.standing_of(a.mix).readers
   theirs = search.standing_of(b.mix).readers
   equals_compare_alike(as_ratio(a.readers), as_ratio(b.readers), ours, theirs)
-  equals_compare_alike(as_ratio(b.readers), as_ratio(a.readers), theirs, ours)
 }
 
 proof fn listing_meets_goal(offer: Offer, history: History, card: Card, goal: Goal, mix: [Size]) {
@@ -94,7 +78,6 @@ proof fn listing_meets_goal(offer: Offer, history: History, card: Card, goal: Go
 
   expected = standing(history, card, goal, mix).readers
   tail_is_exact(offer.exposures, groups, longest_record(groups), card.chances_of(mix), goal.times)
-  prove meets(offer, goal) == is_enough(listed, goal, history.audience)
   more_is_enough(listed, expected, goal, history.audience)
   more_is_enough(expected, listed, goal, history.audience)
 }
