@@ -1,6 +1,6 @@
 # Readers a Sponsor Reaches
 
-`reach` turns a newsletter's reading history into the number of different readers who are expected to see a sponsor once, twice and so on. It compares packages of placements, and names the cheapest that meets a sponsor's goal.
+`reach` turns a newsletter's reading history into the number of different readers who are expected to see a sponsor once, twice and so on. It compares packages of placements, and names the cheapest that meets a sponsor's goal. Given a rate card, it also finds the cheapest mix of single slots.
 
     stet build
     tmp/main examples/history.csv examples/packages.csv --goal 50%
@@ -34,9 +34,43 @@ That prints a table for each package, and ends like this:
 |-|-|
 | `--goal 500` or `--goal 40%` | Find the cheapest package that's expected to reach this many readers, or this share of the audience. |
 | `--times 2` | Count toward the goal only those who see the sponsor at least this often. |
+| `--card FILE` | Find the best mix of this rate card's slots too. It needs `--goal`, and then the packages are optional. |
+| `--most 4` | Hold a mix to this many placements. It doesn't affect listed packages. |
 | `--exact` | Print each package's table as exact fractions. |
 
 It exits with 1 if no package meets the goal, 2 for bad input, and 3 if output was lost.
+
+## A rate card
+If you sell single slots, give the price and chance of one placement in each, and how many are left to sell, which is 0 if it's sold out:
+
+    slot,price,chance,available
+    Headline,50,80%,2
+    Middle,32.50,55%,3
+    Footer,14,25%,10
+
+The best mix of them joins the report as one more package:
+
+    tmp/main examples/history.csv examples/packages.csv --card examples/card.csv --goal 50%
+
+That ends like this:
+
+    Best mix: the cheapest that meets the goal
+    Slot      Placements   Each   Cost
+    Headline           1  50.00  50.00
+    Footer             3  14.00  42.00
+
+    Goal: seen at least once by 50% of the audience, on average
+    Package        Price  Readers  Meets the goal
+    Headline       50.00     8.63  no
+    Footer month   70.00     9.68  no
+    Launch        110.00    13.09  yes
+    Best mix       92.00    12.00  yes
+
+    Cheapest package that meets the goal: Best mix, for 92.00
+
+A mix has at least one placement, and no more than the history has issues. If no mix meets the goal, you get the closest. [NOTES.md](NOTES.md) says how ties are settled. A discounted package can still beat the mix, and none of your packages may be named `Best mix`.
+
+Every mix is tried, so **a card may allow at most 1,000,000 mixes.** One that allows more is refused, and `--most` brings the number down. Four slots with 52 of each allow 367,289 mixes in 52 issues. For 100,000 readers that takes under half a second, or 1.3 seconds if the chances have 16 decimal places. Long mixes are slower, even if the best one turns out short. In 365 issues, cards near the limit took 9 to 19 seconds, or 48 with such chances.
 
 ## The caution
 A reader who was sent fewer issues than a package has placements has their issues reused, so someone who opened their only issue is taken to open every one. That's a limit of the forecast: **reuse tends to understate how many readers are reached, and to overstate how many see the sponsor often.**
@@ -52,7 +86,7 @@ Your records then don't show the repeat sightings that you'd be promising. The p
 Readers who have opened N issues count in full, even if their own issues are reused. So a figure with no caution may still be too high.
 
 ## The files
-Both are CSV, in UTF-8 and with commas. The history has a row for each current subscriber, under any anonymous id, and a column for each issue. A cell is `1` for opened, `0` for not opened, or `-` for not sent, as before they subscribed.
+All are CSV, in UTF-8 and with commas. The history has a row for each current subscriber, under any anonymous id, and a column for each issue. A cell is `1` for opened, `0` for not opened, or `-` for not sent, as before they subscribed.
 
     reader,Jan 1,Jan 8,Jan 15,Jan 22
     r1,1,1,0,1
@@ -72,7 +106,7 @@ Readers who were sent as many issues, and opened as many, form a group. A packag
 A million readers of 52 issues take about a second and 170 MB. Long packages are slower, and use every core. On four cores, 365 placements in 365 issues take 2 seconds for 20,000 readers and 9 for 300,000, and 730 in 730 take 12 seconds for 20,000. With `--times 2` or more, checking for a caution can double that, if issues were reused.
 
 ## What's proved
-These hold for any history and any packages, if the program gets as far as an answer. It isn't proved that it never panics.
+These hold for any history, packages and card, if the program gets as far as an answer. It isn't proved that it never panics.
 
 - **Each row counts once.** In a history that's accepted, no two rows have ids that are spelled the same, and each group has just the rows with that many `1`s and `0`s. A row with neither is left out. Reach is never more than the audience.
 - **The figures are exact.** The readers at each frequency equal a plain count of equally likely cases, which [src/model.stet](src/model.stet) defines. For a reader who has issues enough, that count is proved to be the one for a random choice of distinct issues. For one who hasn't, it follows the rule for reuse in [NOTES.md](NOTES.md).
@@ -80,6 +114,8 @@ These hold for any history and any packages, if the program gets as far as an an
 - **Issues from before someone subscribed change nothing.** A `-` plays no part in a reader's group, and a package's figures depend only on its chances and on how many readers are in each group.
 - **Adding a placement never lowers reach,** wherever it goes in the package.
 - **The right package is chosen.** Every row of an accepted packages file is compared, with its own name and the price that was read from it. The one that's chosen meets the goal, and no cheaper one does. None is chosen only if none meets it. At the same price, more readers at the goal's frequency or above win, and then the earlier row.
+- **The best mix is the best.** Every row of an accepted card is searched, with its own name and the figures that were read from it. The mix that's found is one that the card, the history and `--most` allow. If any allowed mix meets the goal, it does, and no cheaper one does. At the same price, none has more readers at the goal's frequency or above. If none meets the goal, none has more such readers, or as many for less. Of those that still tie, none has fewer placements. The last tie, by the card's order, is only tested.
+- **The mix is judged as a listed package would be.** The search goes by the same plain count, and the package that's made of the mix has just its placements and the sum of their prices. That the command forecasts it along with the listed ones is only tested.
 - **The caution is right.** For a package that meets the goal, there's a caution exactly when it would miss the goal on the readers who have opened that many issues, and its figure is exactly their part of the count. There's always one if the goal needs more readers than have opened that many. There's never one for a goal of once, or if everyone was sent issues enough. Printing it, and for the recommended package, is only tested.
 - **Rounding.** A table's rounded figures add up too. Each is within 0.01 of the exact one, and an "at least" figure is never above it. Sightings and the price per thousand are exact until they're rounded, and rounding one down, or to the nearest hundredth, gives the right number.
 
@@ -90,9 +126,11 @@ The big integers' greatest common divisor isn't proved, and fractions are reduce
 
 ## What's only tested
 - That a valid file is accepted, and that each mistake is refused with its line.
-- Reading a price, a chance or a goal from its text, writing out `3x35%` as three placements, and giving each package the placements in its own row.
+- Reading a price, a chance, a number available or a goal from its text, writing out `3x35%` as three placements, and giving each package the placements in its own row.
 - That the command passes the right files and options on, and its exit codes.
 - That each figure is printed in its place and rounded in the right direction, and the count of readers whose issues were reused. The whole output is compared with the textbook formula's, on generated histories of 52 issues. The layout and `--exact`, with its lowest terms, have only examples.
+- Counting a card's mixes for the limit, and the section that lists the best mix's slots.
+- That the order of a mix's placements doesn't matter. The proofs take them in the card's order. On generated cards, the search is compared with forecasting every mix as a listed package, in the opposite order.
 - That the caution is printed for the recommended package alone, with its figure rounded down, and changes nothing else in the output or the exit code.
 - That adding a placement never lowers the readers who see the sponsor at least twice, or more often.
 - That the model itself says what's meant. The forecast is compared with playing out every draw for every possible reader of four issues, and with the textbook formula for up to 52.
