@@ -1,7 +1,7 @@
 # Notes
 
 ## Open questions
-None.
+- Is a line under the table the right way to keep rule 2 under `--up-to`? The ticket's examples leave out only rows of zeros. Where some readers see a package more than N times, just dropping their rows would leave a page that adds up to less than the audience. So the table is cut as the ticket asks, and one line that it doesn't ask for gives the rest. The other way would be a last row for "N or more", which loses the figure for just N times.
 
 ## Rules that must always hold
 1. A reader counts once toward reach, however many placements they see.
@@ -14,6 +14,8 @@ None.
 8. The caution changes no figure, recommendation or exit code.
 9. The best mix is one that the card allows. If any allowed mix meets the goal, the best one does, and no cheaper one does.
 10. The best mix's figures are exactly those that it would get as a listed package.
+11. With `--up-to N`, no table goes past the row for N times.
+12. `--up-to` changes nothing in the comparison, the choice of the best mix, the goal's section, the caution or the exit code.
 
 ## Other rules
 - A reader who was sent fewer issues than a package has placements stays in the audience, and their issues are reused: the placements that they'd notice use up all their issues, and then start again on the same ones. Stopping at their last one would count the rest as ignored, and dropping them would shrink the audience. The report says how many readers this affects, under the package's table.
@@ -32,6 +34,8 @@ None.
 - A history with no audience is refused, and so are a file with no packages and a package with no placements.
 - A chance needs its % sign, and may have 16 decimal places. A price has no currency sign, nothing between its thousands and at most two decimal places, so `1.500` is refused. It may be 0.
 - "At least" figures, reach and sightings are rounded down. Each frequency is the difference between two "at least" figures, so it may be rounded either way. The price per thousand is rounded to the nearest cent, and is `-` if nobody is reached.
+- `--up-to N` leaves the rows up to N with the figures that they have in the whole table, and the columns are only as wide as those rows need. N has no upper limit.
+- If the rows that `--up-to` leaves out would show anything but zeros, as readers or as odds, one line gives their sums, written as in the table. It comes straight after the table, before the note on reused issues. So a remainder that rounds down to nothing gets a line only under `--exact`.
 - The exact figures decide whether a goal is met, and reaching it exactly is enough.
 - Between packages at the same price, the one with more readers at the goal's frequency or above is chosen, and then the one that's listed first.
 - `--times` or `--card` without `--goal` is refused, and so are `--most` without `--card` and a run with neither packages nor a card.
