@@ -34,7 +34,7 @@
 - A history with no audience is refused, and so are a file with no packages and a package with no placements.
 - A chance needs its % sign, and may have 16 decimal places. A price has no currency sign, nothing between its thousands and at most two decimal places, so `1.500` is refused. It may be 0.
 - "At least" figures, reach and sightings are rounded down. Each frequency is the difference between two "at least" figures, so it may be rounded either way. The price per thousand is rounded to the nearest cent, and is `-` if nobody is reached.
-- `--up-to N` leaves the rows up to N with the figures that they have in the whole table, and the columns are only as wide as those rows need. N has no upper limit.
+- `--up-to N` leaves the rows up to N with the figures that they have in the whole table, and the columns are only as wide as those rows need. N may be too large for any table, and have as many digits as Stet reads in a number, which is 5,000.
 - If the rows that `--up-to` leaves out would show anything but zeros, as readers or as odds, one line gives their sums, written as in the table. It comes straight after the table, before the note on reused issues. So a remainder that rounds down to nothing gets a line only under `--exact`.
 - The exact figures decide whether a goal is met, and reaching it exactly is enough.
 - Between packages at the same price, the one with more readers at the goal's frequency or above is chosen, and then the one that's listed first.

@@ -1,7 +1,8 @@
-// reach HISTORY PACKAGES [--goal READERS [--times N]] [--exact]
-// reach HISTORY [PACKAGES] --card CARD --goal READERS [--times N] [--most N] [--exact]
+// reach HISTORY PACKAGES [--goal READERS [--times N]] [--up-to N] [--exact]
+// reach HISTORY [PACKAGES] --card CARD --goal READERS [--times N] [--most N] [--up-to N] [--exact]
 //
 // Exits with 1 if no package meets the goal, 2 for bad input, and 3 if output was lost.
+import big { Integer }
 import cli
 import io
 import system
@@ -14,6 +15,8 @@ import ./packages { Package, forecast_offers }
 import ./report { Figures, caution_lines, goal_section, mix_section, report }
 import ./search { best_mix }
 
+type UpTo = Integer where it.sign() > 0, "must be at least 1"
+
 // Works out how many different readers will see a sponsor, and how often.
 data Options {
   history: cli.File,  // CSV: reader, then each issue as 1 (opened), 0 (not opened) or - (not sent)
@@ -22,6 +25,7 @@ data Options {
   goal: Target?,  // find the cheapest package that reaches this many readers, such as 500 or 40%
   times: Times?,  // count toward the goal only those who see the sponsor at least N times
   most: Most?,  // hold a mix to N placements
+  up_to: UpTo?,  // end each package's table at the row for N times (at least 1)
   exact: Bool,  // print the readers and odds at each frequency as exact fractions
 }
   where times is none or goal is not none, "--times needs --goal",
@@ -35,7 +39,8 @@ Options is cli.Cli {
   card as "--card CARD",
   goal as "--goal READERS",
   times as "--times N",
-  most as "--most N"
+  most as "--most N",
+  up_to as "--up-to N"
 }
 
 // Each case holds the message for the user.
@@ -83,7 +88,8 @@ fn run(options: Options) -> u8 {
 
   offers = forecast_offers(history, packages)
   figures: Figures = if options.exact { :exact } else { :rounded }
-  var text = report(history, offers, figures), exit_code: u8 = 0
+  up_to = options.up_to?.to_int()  // One that's too large for an Int is past every table's end.
+  var text = report(history, offers, figures, up_to), exit_code: u8 = 0
   if wanted is some(goal) {
     if chosen is some(best) {
       text += "\n{mix_section(best.card, best.mix, goal.is_met_by(offers[offers.size - 1]))}"

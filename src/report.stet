@@ -13,9 +13,10 @@ import ./spread { Spread }
 // How the table of each package's frequencies is written.
 pub type Figures = rounded | exact
 
-pub fn report(history: History, offers: [Offer], figures: Figures) -> Text {
+// No package's table goes past the row for `up_to` times.
+pub fn report(history: History, offers: [Offer], figures: Figures, up_to: Int? = none) -> Text {
   var sections: List<Text> = [audience_section(history)]
-  for offer in offers { sections.push(offer_section(history, offer, figures)) }
+  for offer in offers { sections.push(offer_section(history, offer, figures, up_to)) }
   sections.push(comparison(offers))
   sections.join("\n")
 }
@@ -30,7 +31,7 @@ fn audience_section(history: History) -> Text {
   text
 }
 
-fn offer_section(history: History, offer: Offer, figures: Figures) -> Text {
+fn offer_section(history: History, offer: Offer, figures: Figures, up_to: Int?) -> Text {
   size = offer.package.chances.size
   placements = size.with_noun("placement", "placements")
   var text = "{name_of(offer)}: {placements} for {price_of(offer)}\n"
@@ -40,7 +41,9 @@ fn offer_section(history: History, offer: Offer, figures: Figures) -> Text {
     :exact => exact_rows(offer.exposures)
   }
 
-  text += unicode.format_table([header] + rows, [:right; 5])
+  last = min(up_to else size, size)
+  text += unicode.format_table([header] + rows[..last + 1], [:right; 5])
+  if last < size { text += remainder_line(last, rows[last + 1]) }
 
   newcomers = history.sent_fewer_than(size)
   if newcomers > 0 {
@@ -49,6 +52,16 @@ fn offer_section(history: History, offer: Offer, figures: Figures) -> Text {
 
   text
 }
+
+// Keeps a table that ends at `last` times adding up to the audience. The "at least" figures of the
+// first row that's left out are the sums of all that are, so zeros there need no line.
+fn remainder_line(last: Int, next_row: [Text]) -> Text {
+  [_, _, _, readers, odds] = next_row else panic("a row has five cells")
+  if is_zero(readers) and is_zero(odds) { return "" }
+  "Readers who see it more than {count_times(last)}: {readers} ({odds})\n"
+}
+
+fn is_zero(figure: Str) -> Bool { not figure.bytes.any(byte => byte is '1'..='9') }
 
 fn rounded_rows(exposures: Spread) -> List<List<Text>> {
   readers = round_shares(exposures, exposures.readers * 100)
@@ -120,7 +133,6 @@ pub fn goal_section(goal: Goal, offers: [Offer], cheapest: Size?) -> Text {
     :share(_) => "{goal.target} of the audience"
   }
 
-  how_often = if goal.times == 1 { "once" } else { "{goal.times} times" }
   header: List<Text> = ["Package", "Price", "Readers", "Meets the goal"]
   rows = offers.map(offer => goal_row(goal, offer))
   verdict = if cheapest is some(at) {
@@ -129,7 +141,7 @@ pub fn goal_section(goal: Goal, offers: [Offer], cheapest: Size?) -> Text {
     "No package meets the goal."
   }
 
-  "Goal: seen at least {how_often} by {who}, on average\n"
+  "Goal: seen at least {count_times(goal.times)} by {who}, on average\n"
     + unicode.format_table([header] + rows, [:left, :right, :right])
     + "\n{verdict}\n"
 }
@@ -152,6 +164,10 @@ pub fn caution_lines(goal: Goal, readers: Fraction) -> Text {
 fn hundredths(count: Int) -> Text { decimal.text(count, 2).with_commas() }
 
 fn count_readers(count: Int) -> Text { count.with_noun("reader", "readers") }
+
+fn count_times(count: Int) -> Text {
+  if count == 1 { "once" } else { "{count} times" }
+}
 
 fn name_of(offer: Offer) -> Text { printf.replace_control_chars(offer.package.name) }
 
