@@ -280,6 +280,7 @@ data Deal { cents: Cents, chances: Placements }
 type Deals = List<Deal> where 1 <= it.size <= 4
 type Share = Int where 0 <= it <= 100
 type GoalTimes = Int where 1 <= it <= 3
+type LastRow = Int where 1 <= it <= 6
 
 fn history_file(readers: [Reader]) -> Text {
   var text = "reader,{List.filled_by(weeks, week => "week {week}").join(",")}\n"
@@ -321,16 +322,31 @@ fn tails(readers: [Reader], deal: Deal) -> List<Fraction> {
   sums
 }
 
-fn expected_table(readers: [Reader], name: Str, deal: Deal, at_least: [Fraction]) -> Text {
+fn expected_table(
+  readers: [Reader],
+  name: Str,
+  deal: Deal,
+  at_least: [Fraction],
+  up_to: LastRow?,
+) -> Text {
   size = deal.chances.size
   audience = readers.count(reader => reader.sent > 0)
   counts = at_least.map(figure => scaled(figure, 100))
   odds = at_least.map(figure => scaled(figure, 100 * 100, audience))
   var text = "{name}: {size.with_noun("placement", "placements")} for {places(deal.cents)}\n"
   text += "Times seen Readers Odds At least this often Odds\n"
+  var readers_left = audience * 100, odds_left = 100 * 100
   for times in 0..=size {
+    if up_to is some(last) and times > last { break }
+    readers_left -= counts[times] - counts[times + 1]
+    odds_left -= odds[times] - odds[times + 1]
     text += "{times} {places(counts[times] - counts[times + 1])} {places(odds[times] - odds[times + 1])}%"
     text += " {places(counts[times])} {places(odds[times])}%\n"
+  }
+
+  if up_to is some(last) and (readers_left > 0 or odds_left > 0) {
+    how_often = if last == 1 { "once" } else { "{last} times" }
+    text += "Readers who see it more than {how_often}: {places(readers_left)} ({places(odds_left)}%)\n"
   }
 
   reused = readers.count(reader => 0 < reader.sent < size)
@@ -356,7 +372,13 @@ fn expected_comparison(name: Str, deal: Deal, at_least: [Fraction]) -> Text {
   "{name} {places(deal.cents)} {places(scaled(sightings, 100))} {places(scaled(reach, 100))} {rate}\n"
 }
 
-fn expected_run(readers: [Reader], deals: [Deal], share: Share, times: GoalTimes) -> CommandResult {
+fn expected_run(
+  readers: [Reader],
+  deals: [Deal],
+  share: Share,
+  times: GoalTimes,
+  up_to: LastRow? = none,
+) -> CommandResult {
   audience = readers.count(reader => reader.sent > 0)
   left_out = readers.size - audience
   var text = "Audience: {audience.with_noun("reader", "readers")} from a history of 52 issues\n"
@@ -366,7 +388,7 @@ fn expected_run(readers: [Reader], deals: [Deal], share: Share, times: GoalTimes
 
   figures = deals.map(deal => tails(readers, deal))
   for at, deal in deals {
-    text += "\n" + expected_table(readers, "P{at}", deal, figures[at])
+    text += "\n" + expected_table(readers, "P{at}", deal, figures[at], up_to)
   }
 
   text += "\nPackage Price Sightings Readers reached Per 1000 reached\n"
@@ -401,10 +423,17 @@ fn without_layout(text: Str) -> Text {
   text.replace(",", "").split('\n').map(line => line.words().list().join(" ")).join("\n")
 }
 
-fn real_run(readers: [Reader], deals: [Deal], share: Share, times: GoalTimes) -> CommandResult {
+fn real_run(
+  readers: [Reader],
+  deals: [Deal],
+  share: Share,
+  times: GoalTimes,
+  up_to: LastRow? = none,
+) -> CommandResult {
   write_file("history", history_file(readers))
   write_file("packages", packages_file(deals))
-  ran = run_command("history packages --goal {share}% --times {times}")
+  option = up_to.map(last => " --up-to {last}") else ""
+  ran = run_command("history packages --goal {share}% --times {times}{option}")
   CommandResult { ..ran, stdout: without_layout(ran.stdout) }
 }
 
@@ -417,6 +446,20 @@ test "the whole output is what the formula gives" (
   readers = others + [Reader { sent: 3, opened: 2 }]
   with_tool(() => {
     expect real_run(readers, deals, share, times) == expected_run(readers, deals, share, times)
+  })
+}
+
+test "so it is with --up-to" (
+  others: Readers,
+  deals: Deals,
+  share: Share,
+  times: GoalTimes,
+  up_to: LastRow,
+) with scenarios {
+  readers = others + [Reader { sent: 3, opened: 2 }]
+  with_tool(() => {
+    expect real_run(readers, deals, share, times, up_to)
+      == expected_run(readers, deals, share, times, up_to)
   })
 }
 
@@ -1055,4 +1098,31 @@ test "a small remainder gets a line only if it shows, as readers or as odds" wit
       .filter_map(line => line.strip_prefix("Readers who see it more than once: "))
     expect ran.exit_code == 0 and found.join("\n") == remainder
   })
+}
+
+// Returns the exit code, and all that's printed from the comparison on.
+fn conclusions(ran: CommandResult) -> (Int, Text) {
+  (_, some(rest)) = ran.stdout.cut_text("\n\nPackage ") else panic("there's no comparison")
+  (ran.exit_code, rest)
+}
+
+// These goals are met, met with a caution and missed, by mixes both shorter and longer than a
+// table.
+test "--up-to holds every table, and changes nothing after them" with scenarios {
+  goal = each("50%", "3 --times 2", "1 --times 4", "7 --times 3", "7 --most 3")
+  options = "packages --goal {goal}{each("", " --exact")}"
+  with_tool(() => {
+    write_file("packages", "package,price,placements\nSingle,40,80%\nTerm,300,6x50%\n")
+    whole = run_with_card(six_issues, rate_card, options)
+    for last in 1..=6 {
+      short = run_with_card(six_issues, rate_card, "{options} --up-to {last}")
+      expect conclusions(short) == conclusions(whole)
+      expect frequency_rows(short) == frequency_rows(whole).filter(row => row.0 <= last)
+    }
+  })
+}
+
+// Returns each row of the packages' tables, with the times seen that it's for.
+fn frequency_rows(ran: CommandResult) -> List<(Int, Text)> {
+  without_layout(ran.stdout).lines().filter_map(line => (try line.cut(' ').0.to_int(), "{line}"))
 }

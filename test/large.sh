@@ -29,15 +29,25 @@ expect_line '^One +100\.00 +42,900\.00 +42,900\.00 '
 expect_line '^Year +4,000\.00 +2,091,375\.00 '
 expect_line '^Cheapest package that meets the goal: Year,'
 
-# The 53 printed frequencies of Year add up to the audience, and their odds to 100%.
-sums=$(tr -d ',.%' < out | awk '
-  /^Year:/ { inside = 1 }
-  inside && $1 ~ /^[0-9]+$/ { rows++; readers += $2; odds += $3 }
-  END { printf "%d %d %d", rows, readers, odds }')
-[ "$sums" = "53 21450000 10000" ] || { echo "the frequencies don't add up: $sums"; exit 1; }
+# Year has $1 rows, and its printed frequencies add up to the audience, and their odds to 100%.
+expect_rows() {
+  sums=$(tr -d ',.%()' < out | awk '
+    /^Year:/ { inside = 1 }
+    inside && $1 ~ /^[0-9]+$/ { rows++; readers += $2; odds += $3 }
+    inside && /^Readers who see it more than/ { readers += $(NF - 1); odds += $NF }
+    END { printf "%d %d %d", rows, readers, odds }')
+  [ "$sums" = "$1 21450000 10000" ] || { echo "the frequencies don't add up: $sums"; exit 1; }
+}
+
+expect_rows 53
 
 # By the hypergeometric formula, 128,026.808 readers see Year at least 8 times, and 120,751.177 of
 # them have opened 8 issues.
 "$PROGRAM" history.csv packages.csv --goal 120752 --times 8 > out
 expect_line '^Year +4,000\.00 +128,026\.80 +yes$'
 expect_line '^Counting only readers who have opened at least 8 issues, it gets 120,751\.17\.$'
+
+# A table that ends at 7 times leaves out just those 128,026.808 readers.
+"$PROGRAM" history.csv packages.csv --up-to 7 > out
+expect_line '^Readers who see it more than 7 times: 128,026\.80 \(59\.68%\)$'
+expect_rows 8
