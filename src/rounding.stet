@@ -15,6 +15,11 @@ pub fn round_shares(spread: Spread, whole: Int) -> List<Rounded> {
 
   claim every times, row in result { is_within_one(row.exactly, spread, times, whole) }
 
+  // A table may end anywhere, and the next row's "at least" figure is just what it leaves out.
+  claim every times, row in result {
+    result[..times].sum(shown => shown.exactly) + row.at_least == whole
+  }
+
   var rows = List<Rounded>(), at_least = share_at_least(spread, 0, whole)
   for times in 0..spread.parts.size {
     invariant rows.size == times and is_rounded_down(at_least, spread, times, whole)
