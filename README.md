@@ -36,9 +36,27 @@ That prints a table for each package, and ends like this:
 | `--times 2` | Count toward the goal only those who see the sponsor at least this often. |
 | `--card FILE` | Find the best mix of this rate card's slots too. It needs `--goal`, and then the packages are optional. |
 | `--most 4` | Hold a mix to this many placements. It doesn't affect listed packages. |
+| `--up-to 2` | End each package's table at the row for this many times. |
 | `--exact` | Print each package's table as exact fractions. |
 
 It exits with 1 if no package meets the goal, 2 for bad input, and 3 if output was lost.
+
+## Shorter tables
+`--up-to N` ends each package's table at the row for N times, and the best mix's too. N is a whole number, 1 or more.
+
+    tmp/main examples/history.csv examples/packages.csv --up-to 2
+
+If the rows that are left out aren't all zeros, one line gives their sum, so that the page still adds up to the audience:
+
+    Launch: 3 placements for 110.00
+    Times seen  Readers    Odds  At least this often     Odds
+             0     9.91  43.09%                23.00  100.00%
+             1     7.99  34.72%                13.09   56.91%
+             2     3.88  16.85%                 5.10   22.19%
+    Readers who see it more than 2 times: 1.22 (5.34%)
+    Issues were reused for 1 reader sent fewer than 3.
+
+A package with N placements or fewer keeps its whole table. The option works with all the others, and changes nothing else in the report, so `--times` may be higher than N.
 
 ## A rate card
 If you sell single slots, give the price and chance of one placement in each, and how many are left to sell, which is 0 if it's sold out:
@@ -117,7 +135,7 @@ These hold for any history, packages and card, if the program gets as far as an 
 - **The best mix is the best.** Every row of an accepted card is searched, with its own name and the figures that were read from it. The mix that's found is one that the card, the history and `--most` allow. If any allowed mix meets the goal, it does, and no cheaper one does. At the same price, none has more readers at the goal's frequency or above. If none meets the goal, none has more such readers, or as many for less. Of those that still tie, none has fewer placements. The last tie, by the card's order, is only tested.
 - **The mix is judged as a listed package would be.** The search goes by the same plain count, and the package that's made of the mix has just its placements and the sum of their prices. That the command forecasts it along with the listed ones is only tested.
 - **The caution is right.** For a package that meets the goal, there's a caution exactly when it would miss the goal on the readers who have opened that many issues, and its figure is exactly their part of the count. There's always one if the goal needs more readers than have opened that many. There's never one for a goal of once, or if everyone was sent issues enough. Printing it, and for the recommended package, is only tested.
-- **Rounding.** A table's rounded figures add up too. Each is within 0.01 of the exact one, and an "at least" figure is never above it. Sightings and the price per thousand are exact until they're rounded, and rounding one down, or to the nearest hundredth, gives the right number.
+- **Rounding.** A whole table's rounded figures add up too, and so do its first rows with the next row's "at least" figure, which is the sum of the rest. Each is within 0.01 of the exact one, and an "at least" figure is never above it. Sightings and the price per thousand are exact until they're rounded, and rounding one down, or to the nearest hundredth, gives the right number.
 
 The proofs start at the cells that Stet's CSV library finds, and stop at the numbers that are given to the report. They take that library's claims on trust, and those of Stet's big integers and parallel loops.
 
@@ -129,6 +147,7 @@ The big integers' greatest common divisor isn't proved, and fractions are reduce
 - Reading a price, a chance, a number available or a goal from its text, writing out `3x35%` as three placements, and giving each package the placements in its own row.
 - That the command passes the right files and options on, and its exit codes.
 - That each figure is printed in its place and rounded in the right direction, and the count of readers whose issues were reused. The whole output is compared with the textbook formula's, on generated histories of 52 issues. The layout and `--exact`, with its lowest terms, have only examples.
+- That `--up-to` ends each table at the right row, prints the line for the rest, and changes nothing else in the output or the exit code. Those runs are compared with the formula's too.
 - Counting a card's mixes for the limit, and the section that lists the best mix's slots.
 - That the order of a mix's placements doesn't matter. The proofs take them in the card's order. On generated cards, the search is compared with forecasting every mix as a listed package, in the opposite order.
 - That the caution is printed for the recommended package alone, with its figure rounded down, and changes nothing else in the output or the exit code.
