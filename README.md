@@ -126,18 +126,19 @@ A million readers of 52 issues take about a second and 170 MB. Long packages are
 ## What's proved
 These hold for any history, packages and card, if the program gets as far as an answer. It isn't proved that it never panics.
 
-- **Each row counts once.** In a history that's accepted, no two rows have ids that are spelled the same, and each group has just the rows with that many `1`s and `0`s. A row with neither is left out. Reach is never more than the audience.
-- **The figures are exact.** The readers at each frequency equal a plain count of equally likely cases, which [src/model.stet](src/model.stet) defines. For a reader who has issues enough, that count is proved to be the one for a random choice of distinct issues. For one who hasn't, it follows the rule for reuse in [NOTES.md](NOTES.md).
+- **Each row counts once.** No two rows of an accepted history have ids that are spelled the same. Each reader is grouped by how many `1`s and `0`s their row has, or left out if it has neither. Reach is never more than the audience.
+- **The figures are exact.** For a reader who was sent at least as many issues as the package has placements, they're those of a random choice of distinct issues. For one who was sent fewer, they follow the rule for reuse in [NOTES.md](NOTES.md). [src/model.stet](src/model.stet) defines both, by counting equally likely cases.
 - **They add up.** Expected readers at all frequencies, including zero, add up exactly to the audience, and none is negative.
-- **Issues from before someone subscribed change nothing.** A `-` plays no part in a reader's group, and a package's figures depend only on its chances and on how many readers are in each group.
+- **Issues from before someone subscribed never count as ignored.** A `-` plays no part in a reader's group, and a package's figures depend only on its chances and on how many readers are in each group. A column of nothing but `-` still allows one more placement, so it can change the best mix.
 - **Adding a placement never lowers reach,** wherever it goes in the package.
-- **The right package is chosen.** Every row of an accepted packages file is compared, with its own name and the price that was read from it. The one that's chosen meets the goal, and no cheaper one does. None is chosen only if none meets it. At the same price, more readers at the goal's frequency or above win, and then the earlier row.
-- **The best mix is the best.** Every row of an accepted card is searched, with its own name and the figures that were read from it. The mix that's found is one that the card, the history and `--most` allow. If any allowed mix meets the goal, it does, and no cheaper one does. At the same price, none has more readers at the goal's frequency or above. If none meets the goal, none has more such readers, or as many for less. Of those that still tie, none has fewer placements. The last tie, by the card's order, is only tested.
-- **The mix is judged as a listed package would be.** The search goes by the same plain count, and the package that's made of the mix has just its placements and the sum of their prices. That the command forecasts it along with the listed ones is only tested.
-- **The caution is right.** For a package that meets the goal, there's a caution exactly when it would miss the goal on the readers who have opened that many issues, and its figure is exactly their part of the count. There's always one if the goal needs more readers than have opened that many. There's never one for a goal of once, or if everyone was sent issues enough. Printing it, and for the recommended package, is only tested.
-- **Rounding.** A whole table's rounded figures add up too, and so do its first rows with the next row's "at least" figure, which is the sum of the rest. Each is within 0.01 of the exact one, and an "at least" figure is never above it. Sightings and the price per thousand are exact until they're rounded, and rounding one down, or to the nearest hundredth, gives the right number.
+- **The right package is chosen.** Every package in the file is compared, under its own name and price. The one that's chosen meets the goal, and no cheaper one does. If any meets it, one is chosen. At the same price, the one with more readers toward the goal wins, and then the earlier row.
+- **The best mix is the best.** Every slot on the card is searched, under its own name and figures. The mix that's found is one that the card, the number of issues and `--most` allow. It's the cheapest that meets the goal, and at the same price it has the most readers toward the goal. If none meets the goal, it has the most such readers, and is the cheapest that has that many. A remaining tie goes to fewer placements.
+- **The mix is judged as a listed package would be.** The search goes by the same exact figures. The package that's made of the mix has just its placements, and costs the sum of their prices.
+- **The caution follows its rule.** For a goal of N times, a package that meets it gets a caution exactly when it would miss it on just the readers who have opened at least N issues. The caution's figure is exactly their part of the count. So there's always one if the goal needs more such readers than there are. There's never one for a goal of once, or if no issue was reused. A package can still depend on reuse and get [no caution](#the-caution).
+- **Rounded tables add up.** That holds for a whole table, and for its first rows with the next row's "at least" figure, which is the sum of the rest. Each figure is less than one step of rounding from the exact one, and an "at least" figure is never above it.
+- **The other figures are rounded correctly.** Sightings and the price per thousand are exact until they're rounded. Rounding down, or to the nearest hundredth, gives the right number.
 
-The proofs start at the cells that Stet's CSV library finds, and stop at the numbers that are given to the report. They take that library's claims on trust, and those of Stet's big integers and parallel loops.
+The proofs start at the cells that Stet's CSV library finds, and end before anything is printed. Reading a number from its text, passing one step's answer to the next, and printing it are only tested, as listed below. The proofs trust the claims of that library, and of Stet's big integers and parallel loops.
 
 ## What's checked as it runs
 The big integers' greatest common divisor isn't proved, and fractions are reduced by it. So every call checks that it leaves no remainder, and panics if it does.
@@ -145,10 +146,10 @@ The big integers' greatest common divisor isn't proved, and fractions are reduce
 ## What's only tested
 - That a valid file is accepted, and that each mistake is refused with its line.
 - Reading a price, a chance, a number available or a goal from its text, writing out `3x35%` as three placements, and giving each package the placements in its own row.
-- That the command passes the right files and options on, and its exit codes.
-- That each figure is printed in its place and rounded in the right direction, and the count of readers whose issues were reused. The whole output is compared with the textbook formula's, on generated histories of 52 issues. The layout and `--exact`, with its lowest terms, have only examples.
+- That the command passes on the right files, options and number of issues, and forecasts the best mix along with the listed packages. Its exit codes are only tested too.
+- That each figure is printed in its place, that a table's step of rounding is 0.01, that the other figures are rounded in the right direction, and the count of readers whose issues were reused. The whole output is compared with the textbook formula's, on generated histories of 52 issues. The layout and `--exact`, with its lowest terms, have only examples.
 - That `--up-to` ends each table at the right row, prints the line for the rest, and changes nothing else in the output or the exit code. Those runs are compared with the formula's too.
-- Counting a card's mixes for the limit, and the section that lists the best mix's slots.
+- Counting a card's mixes for the limit, settling the last tie between mixes by the card's order, and the section that lists the best mix's slots.
 - That the order of a mix's placements doesn't matter. The proofs take them in the card's order. On generated cards, the search is compared with forecasting every mix as a listed package, in the opposite order.
 - That the caution is printed for the recommended package alone, with its figure rounded down, and changes nothing else in the output or the exit code.
 - That adding a placement never lowers the readers who see the sponsor at least twice, or more often.
