@@ -1,0 +1,39 @@
+#!/bin/sh
+# Runs the built program, $PROGRAM, on long daily histories, with cards that have plenty to sell.
+set -eu
+
+# The history has $1 issues, and gained a reader every $2 days. Everyone opens every other issue.
+write_history() {
+  awk -v issues="$1" -v days="$2" 'BEGIN {
+    printf "reader"
+    for (issue = 1; issue <= issues; issue++) {
+      printf ",d%d", issue
+      unsent = unsent ",-"
+      marks = marks "," issue % 2
+    }
+    print ""
+    for (late = 0; late < issues; late += days) {
+      print "r" late substr(unsent, 1, 2 * late) substr(marks, 2 * late + 1)
+    }
+  }' > history.csv
+}
+
+# Takes the card's rows, with spaces between them, and then the options.
+search() {
+  rows=$1
+  shift
+  printf '%s\n' slot,price,chance,available $rows > card.csv
+  timeout 10 "$PROGRAM" history.csv --card card.csv "$@" > out ||
+    { echo "$rows $*: no mix that meets the goal in 10 seconds"; exit 1; }
+}
+
+expect_six_footers() {
+  search Footer,14,25%,9999 --goal 50%
+  grep -qE '^Footer +6 +14\.00 +84\.00$' out || { echo "expected 6 Footers in: $(cat out)"; exit 1; }
+}
+
+write_history 1825 1
+expect_six_footers
+
+write_history 3650 913
+expect_six_footers
