@@ -51,6 +51,21 @@ pub fn Card.cents_for(self, mix: [Size]) -> i128 {
   mix.sum(at => i128(@slots[at].price.units))
 }
 
+// No mix that costs this much or less has more placements than this.
+pub fn Card.most_placements_for(self, cents: i128) -> i128 {
+  proved require cents >= 0
+  claim result >= 0
+  claim every mix: Mix {
+    if @allows(mix) and @cost_of(mix) <= cents { mix.size <= result }
+  }
+
+  @slots.sum(slot => slot.most_for(cents))
+}
+
+fn Slot.most_for(self, cents: i128) -> i128 {
+  if @price == 0 { @available } else { min(i128(@available), cents / @price.units) }
+}
+
 // Returns none if the mix costs more than a package can.
 pub fn Card.package_for(self, mix: [Size]) -> Package? {
   proved require @allows(mix)

@@ -779,6 +779,51 @@ test "the best mix of four slots over half a year" with scenarios {
   })
 }
 
+test "a free slot is added to the cheapest mix, from a card with plenty to sell" with scenarios {
+  history = """
+    reader,d1,d2,d3,d4,d5,d6,d7,d8,d9,d10,d11,d12
+    reader1,1,1,1,1,1,1,1,1,1,1,1,1
+    reader2,1,0,1,0,1,0,1,0,1,0,1,0
+    reader3,-,-,-,-,-,-,1,1,0,1,1,0
+    """
+  card = """
+    slot,price,chance,available
+    Headline,100,90%,9999
+    Footer,9,15%,9999
+    Mention,0,1%,2
+    """
+  expected = """
+    Audience: 3 readers, from a history of 12 issues
+
+    Best mix: 8 placements for 54.00
+    Times seen  Readers    Odds  At least this often     Odds
+             0     1.50  49.96%                 3.00  100.00%
+             1     1.09  36.25%                 1.50   50.04%
+             2     0.35  11.46%                 0.41   13.79%
+    Readers who see it more than 2 times: 0.06 (2.33%)
+    Issues were reused for 1 reader sent fewer than 8.
+
+    Package   Price  Sightings  Readers reached  Per 1,000 reached
+    Best mix  54.00       1.99             1.50          35,966.64
+
+    Best mix: the cheapest that meets the goal
+    Slot     Placements  Each   Cost
+    Footer            6  9.00  54.00
+    Mention           2  0.00   0.00
+
+    Goal: seen at least once by 50% of the audience, on average
+    Package   Price  Readers  Meets the goal
+    Best mix  54.00     1.50  yes
+
+    Cheapest package that meets the goal: Best mix, for 54.00
+
+    """
+  with_tool(() => {
+    expect run_with_card(history, card, "--goal 50% --up-to 2")
+      == CommandResult { stdout: expected }
+  })
+}
+
 test "a card with too many mixes is refused, until --most holds them down" with scenarios {
   rows = List.filled_by(7, at => "Slot {at + 1},{at + 1}0,{at + 1}0%,26")
   card = "slot,price,chance,available\n{rows.join("\n")}"

@@ -1,10 +1,10 @@
-// Finds a card's best mix, by trying every mix that it allows with exact figures.
+// Finds a card's best mix, by trying every mix that could be the best, with exact figures.
 part proofs/search
 
 import ./card { Card, Mix }
 import ./caution { as_ratio, is_enough, more_is_enough, tail_is_exact }
 import ./fraction { Fraction }
-import ./goal { Goal, meets, reached }
+import ./goal { Goal, Times, meets, reached }
 import ./history { History }
 import ./model { expected_at_least, is_exact, longest_record }
 import ./outlook { Outlook }
@@ -29,9 +29,7 @@ pub fn best_mix(history: History, card: Card, goal: Goal) -> Mix? {
     goal: proof_only(goal),
   }
 
-  var best: Candidate? = none
-  search.try_longer([], Outlook(history, goal.times, search.stock[0]), edit best)
-  best.map(candidate => candidate.mix)
+  search.best_up_to(card.most_placements, history, goal.times).map(candidate => candidate.mix)
 }
 
 // How a mix does, by the model's count. `readers` is how many are expected at the goal's frequency
@@ -112,9 +110,36 @@ fn stock_of(card: Card) -> List<Size> {
   stock
 }
 
-// Tries every mix that starts with this one and has more placements. `outlook` is this one's.
-fn Search.try_longer(self, mix: [Size], outlook: Outlook, edit best: Candidate?) {
-  proved require mix.size == 0 or @card.allows(mix)
+// Returns a mix that's no worse than any of up to `most` placements.
+//
+// The work grows with about the cube of that number, so mixes of up to a third as many come first,
+// which adds little. If one of them meets the goal, its price rules out most of the longer ones.
+fn Search.best_up_to(self, most: Size, history: History, times: Times) -> Candidate? {
+  proved require most <= @card.most_placements
+  proved require identical(history, @history) and times == @goal.times
+  claim if result is some(leader) { @is_right(leader) }
+  claim every rival: Mix {
+    if @card.allows(rival) and rival.size <= most { @has_matched(result, rival) }
+  }
+
+  third = min(most, @stock[0]) / 3
+  var best = if third > 0 { @best_up_to(third, history, times) } else { none }
+  var longest = most
+  if best is some(leader) and leader.meets_goal {
+    longest = Size(min(i128(most), @card.most_placements_for(leader.cents)))
+  }
+
+  if longest > third {
+    @try_longer([], Outlook(history, times, min(longest, @stock[0])), longest, edit best)
+  }
+
+  best
+}
+
+// Tries every mix that starts with this one and has more placements, up to `most`. `outlook` is
+// this one's.
+fn Search.try_longer(self, mix: [Size], outlook: Outlook, most: Size, edit best: Candidate?) {
+  proved require most <= @card.most_placements and (mix.size == 0 or @card.allows(mix))
   proved require @is_outlook_of(outlook, mix)
   proved require if best is some(leader) { @is_right(leader) }
   claim if best is some(leader) { @is_right(leader) }
@@ -123,13 +148,15 @@ fn Search.try_longer(self, mix: [Size], outlook: Outlook, edit best: Candidate?)
   }
 
   claim every rival: Mix {
-    if @goes_on_from(rival, mix) { @has_matched(best, rival) }
+    if @goes_on_from(rival, mix) and rival.size <= most { @has_matched(best, rival) }
   }
 
-  if mix.size >= @card.most_placements { return }
+  if mix.size >= most { return }
   for at in (mix.last() else 0)..@card.slots.size {
     invariant every rival: Mix {
-      if @goes_on_from(rival, mix) and rival[mix.size] < at { @has_matched(best, rival) }
+      if @goes_on_from(rival, mix) and rival.size <= most and rival[mix.size] < at {
+        @has_matched(best, rival)
+      }
     }
 
     slot = @card.slots[at]
@@ -148,11 +175,11 @@ fn Search.try_longer(self, mix: [Size], outlook: Outlook, edit best: Candidate?)
 
     longer = mix + [at]
     proof longer_is_allowed(@card, mix, at)
-    room = min(@card.most_placements - mix.size, @stock[at] - taken) - 1
+    room = min(most - mix.size, @stock[at] - taken) - 1
     next = outlook.after_placement(slot.chance, room)
     candidate = @candidate(longer, next.readers())
     @keep_better(edit best, candidate)
-    @try_longer(longer, next, edit best)
+    @try_longer(longer, next, most, edit best)
   }
 }
 

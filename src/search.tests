@@ -62,6 +62,15 @@ test "a remaining tie goes to fewer placements, and then to more of the earlier 
   expect choice(each(90, 100), [(10, 50, 1), (10, 50, 2), (10, 50, 4)]) == [1, 2, 1]
 }
 
+test "a long mix beats a short one that meets the goal, if it's cheaper or reaches more" {
+  history = history_of([Reader { sent: 30, opened: 30 }], 30)
+  goal = Goal { target: :share(90), times: 1 }
+  expect best_counts(history, card_of([(23, 90, 9), (1, 10, 99)], 30), goal) == [0, 22]
+  expect best_counts(history, card_of([(22, 90, 9), (1, 10, 99)], 30), goal) == [0, 22]
+  expect best_counts(history, card_of([(21, 90, 9), (1, 10, 99)], 30), goal) == [1, 0]
+  expect best_counts(history, card_of([(21, 90, 9), (0, 1, 25)], 30), goal) == [1, 25]
+}
+
 test "prices that add up to more than an Int holds are still compared exactly" {
   dearest: Price = 92233720368547758.07
   expect choice(75, [(dearest, 50, 4), (dearest - 0.01, 50, 1)]) == [1, 1]
@@ -119,6 +128,19 @@ test "the best mix is the one that forecasting every mix gives" (
   card = card_of(picks.map(pick => (prices[pick.0], chances[pick.1], Int(pick.2))), most)
   goal = Goal { target: :share(Percent(share)), times: each(1..=3) }
   expect best_counts(young_list(), card, goal) == model(young_list(), card, goal)
+}
+
+// These are long enough for the search to go through three lengths, and to rule some mixes out.
+type Plenty = Int where 0 <= it <= 20
+
+test "so it is for long mixes" (first: (Pick, Pick, Plenty), second: (Pick, Pick), share: Share) {
+  history = history_of([Reader { sent: 20, opened: 5 }, Reader { sent: 7, opened: 3 }], 20)
+  rows: List<Row> = [
+    (prices[first.0], chances[first.1], first.2),
+    (prices[second.0], chances[second.1], 12),
+  ]
+  goal = Goal { target: :share(Percent(share)), times: each(1, 3) }
+  expect best_counts(history, card_of(rows, 20), goal) == model(history, card_of(rows, 20), goal)
 }
 
 test "so it is for each goal, from a card of uneven slots" {
