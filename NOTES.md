@@ -16,6 +16,7 @@
 10. The best mix's figures are exactly those that it would get as a listed package.
 11. With `--up-to N`, no table goes past the row for N times.
 12. `--up-to` changes nothing in the comparison, the choice of the best mix, the goal's section, the caution or the exit code.
+13. No value on the command line is silently dropped.
 
 ## Other rules
 - A reader who was sent fewer issues than a package has placements stays in the audience, and their issues are reused: the placements that they'd notice use up all their issues, and then start again on the same ones. Stopping at their last one would count the rest as ignored, and dropping them would shrink the audience. The report says how many readers this affects, under the package's table.
@@ -39,6 +40,7 @@
 - The exact figures decide whether a goal is met, and reaching it exactly is enough.
 - Between packages at the same price, the one with more readers at the goal's frequency or above is chosen, and then the one that's listed first.
 - `--times` or `--card` without `--goal` is refused, and so are `--most` without `--card` and a run with neither packages nor a card.
+- An option that's given twice is refused, even with the same value. That includes `--exact`.
 - A mix has at least one placement, and no more than the history has issues or `--most` allows. It takes no more of a slot than are available, and costs the sum of their prices. `--most` doesn't affect listed packages.
 - Between mixes that meet the goal, the cheapest wins, and then the one with more readers at the goal's frequency or above. If none meets it, the one with the most such readers wins, and then the cheapest. A remaining tie goes to fewer placements, and then to more of the first slot on the card where the mixes differ.
 - The best mix is listed last, as the package `Best mix`, so a listed package wins an exact tie with it. Whether a mix would get a caution plays no part in choosing it.
