@@ -40,7 +40,7 @@
 - The exact figures decide whether a goal is met, and reaching it exactly is enough.
 - Between packages at the same price, the one with more readers at the goal's frequency or above is chosen, and then the one that's listed first.
 - `--times` or `--card` without `--goal` is refused, and so are `--most` without `--card` and a run with neither packages nor a card.
-- An option that's given twice is refused, even with the same value. That includes `--exact`.
+- An option that takes a value is refused if it's given twice, even with the same value. `--exact` may be repeated.
 - A mix has at least one placement, and no more than the history has issues or `--most` allows. It takes no more of a slot than are available, and costs the sum of their prices. `--most` doesn't affect listed packages.
 - Between mixes that meet the goal, the cheapest wins, and then the one with more readers at the goal's frequency or above. If none meets it, the one with the most such readers wins, and then the cheapest. A remaining tie goes to fewer placements, and then to more of the first slot on the card where the mixes differ.
 - The best mix is listed last, as the package `Best mix`, so a listed package wins an exact tie with it. Whether a mix would get a caution plays no part in choosing it.
