@@ -31,3 +31,18 @@ expect_line() {
 
 forecast 'Year,4000,365x25%' --up-to 3 --goal 50% --times 3
 expect_line '^Year +4,000\.00 +19,258\.39 +yes$'
+
+# So it is for each other way to a long forecast. The figures come from the hypergeometric formula,
+# in a separate calculation.
+forecast 'Year,4000,365x25%'
+expect_line '^Year +4,000\.00 +[0-9,.]+ +19,671\.43 '
+
+forecast 'Half,3000,182x50%
+Mixed,2000,52x80% 13x33.3333333333333333% 300x12.5%' --goal 18000 --times 8
+expect_line '^Half +3,000\.00 +18,179\.65 +yes$'
+expect_line '^Mixed +2,000\.00 +18,019\.99 +yes$'
+expect_line '^Counting only readers who have opened at least 8 issues, it gets 17,908\.48\.$'
+
+printf 'slot,price,chance,available\nTakeover,10,100%%,365\n' > card.csv
+forecast 'Week,100,7x25%' --card card.csv --goal 19472 --times 8 --exact
+expect_line '^Best mix +3,650\.00 +19,472\.69 +yes$'
