@@ -60,7 +60,11 @@ pub fn Forecaster.of_groups(groups: [Group], most_placements: Size) -> Forecaste
   audience = groups.sum(group => group.value)
   longest = groups.map(group => group.key.sent).max() else 0
   choices = Choices(longest, most_placements)
-  opens = parallel.filled_by(most_placements + 1, draws => opens_of_all(groups, draws, choices))
+  var opens = opens_without_reuse(groups, choices)
+  opens.parallel_each((draws, edit spread) => {
+    add_groups(edit spread, sent_fewer_than(groups, draws), draws, choices)
+  })
+
   Forecaster { audience, opens, groups: proof_only(groups) }
 }
 
@@ -97,6 +101,31 @@ fn odds_of_noticing(chances: [Percent]) -> Spread {
   odds
 }
 
+// For each number of issues, spreads the readers who were sent that many over how many they open.
+//
+// Leaving out one of some distinct issues at random gives a random choice of one fewer, whoever the
+// reader is. So a group is counted only for the most that it has issues for, and each smaller
+// number's spread comes from the one above it.
+fn opens_without_reuse(groups: [Group], choices: Choices) -> List<Spread> {
+  most = choices.most_chosen
+  var opens = List.filled(most + 1, Spread.unreached(0))
+  opens[most] = opens_of_all(sent_at_least(groups, most), most, choices)
+  for draws in reverse 0..most {
+    var spread = opens[draws + 1].without_one_draw()
+    add_groups(edit spread, groups.filter(group => group.key.sent == draws), draws, choices)
+    opens[draws] = spread
+  }
+
+  opens
+}
+
+fn add_groups(edit opens: Spread, groups: [Group], draws: Size, choices: Choices) {
+  if groups.is_empty() { return }
+  added = opens_of_all(groups, draws, choices)
+  sum = opens.plus(added)
+  opens = sum
+}
+
 // Spreads the groups' readers over how many they open of this many issues.
 fn opens_of_all(groups: [Group], draws: Size, choices: Choices) -> Spread {
   proved require draws <= choices.most_chosen
@@ -107,34 +136,31 @@ fn opens_of_all(groups: [Group], draws: Size, choices: Choices) -> Spread {
   claim result.readers == groups.sum(group => group.value) and result.parts.size == draws + 1
   claim is_opens_of(result, groups, choices.most_items, draws)
 
-  // Groups that were sent as many issues share a scale, so adding those up first is much quicker.
-  by_sent = groups.group_by(group => group.key.sent)
-  proof sum_by_groups(groups, group => group.key.sent, by_sent, group => group.value)
-
-  cohorts = by_sent.entry_list()
-  var opens = Spread(0, List.filled(draws + 1, Integer.from_int(0)), Integer.from_int(1))
-  for index, cohort in cohorts {
-    invariant opens.parts.size == draws + 1
-    invariant opens.readers == cohorts[..index].sum(each => each.value.sum(group => group.value))
-    invariant is_opens_of(opens, members(cohorts[..index]), choices.most_items, draws)
-
-    of_cohort = opens_of_cohort(cohort.value, cohort.key, draws, choices)
-    sum = opens.plus(of_cohort)
-    proof opens_add_up(
-      sum,
-      opens,
-      of_cohort,
-      members(cohorts[..index]),
-      cohort.value,
-      choices.most_items,
-      draws,
-    )
-    prove members(cohorts[..index + 1]) == members(cohorts[..index]) + cohort.value
-    opens = sum
+  if groups.is_empty() {
+    return Spread(0, List.filled(draws + 1, Integer.from_int(0)), Integer.from_int(1))
   }
 
-  proof cohorts_hold_everyone(opens, groups, by_sent, choices.most_items, draws)
-  opens
+  records = groups.map(group => group.key.sent)
+  shortest = records.min() else panic("there are groups")
+  longest = records.max() else panic("there are groups")
+  if shortest == longest { return opens_of_cohort(groups, longest, draws, choices) }
+
+  // Groups that were sent about as many issues have a small common scale, so adding those up first
+  // is much quicker.
+  middle = (shortest + longest + 1) / 2
+  (older, newer) = parallel.both_complete(
+    () => opens_of_all(sent_at_least(groups, middle), draws, choices),
+    () => opens_of_all(sent_fewer_than(groups, middle), draws, choices),
+  )
+  older.plus(newer)
+}
+
+fn sent_at_least(groups: [Group], issues: Int) -> List<Group> {
+  groups.filter(group => group.key.sent >= issues)
+}
+
+fn sent_fewer_than(groups: [Group], issues: Int) -> List<Group> {
+  groups.filter(group => group.key.sent < issues)
 }
 
 // The same, for groups that were all sent as many issues.

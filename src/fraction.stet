@@ -40,7 +40,7 @@ pub fn Fraction.in_lowest_terms(self) -> Fraction {
 }
 
 // The library's gcd isn't proved, so this checks that it leaves no remainder.
-fn divide_exactly(multiple: Integer, divisor: Integer) -> Integer {
+pub fn divide_exactly(multiple: Integer, divisor: Integer) -> Integer {
   claim result.value() * divisor.value() == multiple.value()
 
   division = multiple.div_rem_floor(divisor) else panic("a common divisor isn't zero")

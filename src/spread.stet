@@ -1,7 +1,8 @@
 // How some readers are expected to be spread over frequencies: how many see the sponsor no times,
 // once, twice and so on.
 import big { Integer }
-import ./fraction { Fraction }
+import parallel
+import ./fraction { Fraction, divide_exactly }
 import ./ratio { Ratio }
 
 // `parts[f] / scale` readers are expected at frequency f.
@@ -73,6 +74,27 @@ pub fn Spread.after_placement(self, sees: Int, out_of: Int) -> Spread {
 // Those who stay at this frequency, and those who rise to it.
 pub spec fn part_after(parts: [Integer], sees: Int, out_of: Int, frequency: Int) -> Int {
   value_at(parts, frequency) * (out_of - sees) + value_at(parts, frequency - 1) * sees
+}
+
+// This spreads readers over how many they open of some issues. Returns the spread after one of
+// those is left out at random, so that a reader who opened f of n falls by one in f cases of n.
+pub fn Spread.without_one_draw(self) -> Spread {
+  draws = @parts.size - 1
+  parts =
+    parallel.filled_by(draws, f => @parts[f].mul_int(draws - f).add(@parts[f + 1].mul_int(f + 1)))
+
+  // Otherwise the scale would grow with every issue that's left out.
+  Spread { readers: @readers, parts, scale: @scale.mul_int(draws) }.in_lowest_terms()
+}
+
+fn Spread.in_lowest_terms(self) -> Spread {
+  var common = copy @scale
+  for part in @parts { common = part.magnitude.gcd(common.magnitude).to_integer() }
+  Spread {
+    readers: @readers,
+    parts: parallel.map(@parts, part => divide_exactly(part, common)),
+    scale: divide_exactly(@scale, common),
+  }
 }
 
 // Returns the spread of two separate sets of readers, taken together.

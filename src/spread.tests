@@ -12,6 +12,15 @@ test "a placement moves some readers up by one" {
   expect after_coin_tosses(6, 1).after_placement(3, 3).texts() == ["0", "3", "3"]
 }
 
+test "leaving out a draw gives the spread for one fewer, in lowest terms" {
+  fewer = after_coin_tosses(3, 9).without_one_draw()
+  expect fewer.texts() == after_coin_tosses(3, 8).texts() and fewer.scale.to_int() == 256
+
+  // Of three issues, one reader opened just one.
+  one_of_three = Spread(1, [0, 1, 0, 0].map(part => Integer.from_int(part)), Integer.from_int(1))
+  expect one_of_three.without_one_draw().texts() == ["1/3", "2/3", "0"]
+}
+
 test "spreads with different scales and lengths are added" {
   thirds = Spread.unreached(1).after_placement(1, 3)
   both = thirds.plus(after_coin_tosses(1, 2))

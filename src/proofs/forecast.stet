@@ -162,47 +162,6 @@ proof fn opens_add_up(
   }
 }
 
-spec fn members(cohorts: [MapEntry<Int, List<Group>>]) -> List<Group> {
-  cohorts.flat_map(cohort => cohort.value)
-}
-
-proof fn sum_of_members(cohorts: [MapEntry<Int, List<Group>>], term: fn(Group) -> Int) {
-  claim members(cohorts).sum(term) == cohorts.sum(cohort => cohort.value.sum(term))
-}
-
-proof fn cohorts_hold_everyone(
-  opens: Spread,
-  groups: [Group],
-  cohorts: Map<Int, List<Group>>,
-  longest: Int,
-  draws: Int,
-) {
-  require every group in groups { cohorts.has(group.key.sent) }
-  require every sent, cohort in cohorts {
-    identical(cohort, groups.filter(group => group.key.sent == sent))
-  }
-
-  require is_opens_of(opens, members(cohorts.entry_list()), longest, draws)
-  claim is_opens_of(opens, groups, longest, draws)
-
-  prove every f in 0..=draws {
-    opens.at(f).is_equal_to(expected_opening(groups, longest, draws, f))
-  } by {
-    sum_of_members(
-      cohorts.entry_list(),
-      group => model.weight(group, longest)
-        * ways_to_open(group.key.opened, group.key.sent - group.key.opened, draws, f),
-    )
-    sum_by_groups(
-      groups,
-      group => group.key.sent,
-      cohorts,
-      group => model.weight(group, longest)
-        * ways_to_open(group.key.opened, group.key.sent - group.key.opened, draws, f),
-    )
-  }
-}
-
 spec fn chance_of_noticing(chances: [Percent], noticed: Int) -> Ratio {
   Ratio { top: ways_to_notice(chances, noticed), bottom: all_ways_to_notice(chances.size) }
 }
