@@ -59,11 +59,35 @@ pub fn Card.most_placements_for(self, cents: i128) -> i128 {
     if @allows(mix) and @cost_of(mix) <= cents { mix.size <= result }
   }
 
-  @slots.sum(slot => slot.most_for(cents))
+  var most: i128 = 0
+  for at, slot in @slots {
+    invariant most >= 0 and every mix: Mix {
+      if @allows(mix) and @cost_of(mix) <= cents { mix.count(each => each < at) <= most }
+    }
+
+    price = slot.price.units
+    taken = if price == 0 { i128(slot.available) } else { min(i128(slot.available), cents / price) }
+    prove every mix: Mix {
+      if @allows(mix) and @cost_of(mix) <= cents {
+        mix.count(each => each < at + 1) <= most + taken
+      }
+    } by {
+      one_more_slot(self, mix, at)
+    }
+
+    most += taken
+  }
+
+  most
 }
 
-fn Slot.most_for(self, cents: i128) -> i128 {
-  if @price == 0 { @available } else { min(i128(@available), cents / @price.units) }
+proof fn one_more_slot(card: Card, mix: [Size], at: Size) {
+  require at < card.slots.size
+  decreases mix.size
+  claim mix.count(each => each < at + 1) == mix.count(each => each < at) + mix.count_of(at)
+  claim mix.count_of(at) * card.slots[at].price.units <= card.cost_of(mix)
+
+  if mix.size > 0 { one_more_slot(card, mix[..mix.size - 1], at) }
 }
 
 // Returns none if the mix costs more than a package can.

@@ -14,8 +14,8 @@ import ./model {
   ways_to_open,
 }
 import ./percent { Percent, certain }
-import ./ratio { Ratio, products_are_equal, tops_add_up }
-import ./spread { Spread, average_at, none_negative, part_after, total }
+import ./ratio { Ratio, equality_passes_on, products_are_equal, tops_add_up }
+import ./spread { Spread, average_at, none_negative, part_after, part_without_draw, total }
 
 // `opens[n]` spreads the audience over how many they open of n issues drawn at random.
 pub type Forecaster {
@@ -61,10 +61,7 @@ pub fn Forecaster.of_groups(groups: [Group], most_placements: Size) -> Forecaste
   longest = groups.map(group => group.key.sent).max() else 0
   choices = Choices(longest, most_placements)
   var opens = opens_without_reuse(groups, choices)
-  opens.parallel_each((draws, edit spread) => {
-    add_groups(edit spread, sent_fewer_than(groups, draws), draws, choices)
-  })
-
+  opens.parallel_each((draws, edit spread) => add_newer(edit spread, groups, draws, draws, choices))
   Forecaster { audience, opens, groups: proof_only(groups) }
 }
 
@@ -107,34 +104,61 @@ fn odds_of_noticing(chances: [Percent]) -> Spread {
 // reader is. So a group is counted only for the most that it has issues for, and each smaller
 // number's spread comes from the one above it.
 fn opens_without_reuse(groups: [Group], choices: Choices) -> List<Spread> {
+  proved require are_within(groups, choices.most_items)
+  claim result.size == choices.most_chosen + 1
+  claim every draws, spread in result {
+    is_count_of(spread, sent_at_least(groups, draws), choices.most_items, draws)
+  }
+
   most = choices.most_chosen
   var opens = List.filled(most + 1, Spread.unreached(0))
-  opens[most] = opens_of_all(sent_at_least(groups, most), most, choices)
+  opens[most] = opens_of_all(groups.filter(group => group.key.sent >= most), most, choices)
   for draws in reverse 0..most {
+    invariant opens.size == most + 1 and every n in draws..=most {
+      is_count_of(opens[n], sent_at_least(groups, n), choices.most_items, n)
+    }
+
     var spread = opens[draws + 1].without_one_draw()
-    add_groups(edit spread, groups.filter(group => group.key.sent == draws), draws, choices)
+    proof one_fewer_is_exact(
+      spread,
+      opens[draws + 1],
+      sent_at_least(groups, draws + 1),
+      choices.most_items,
+      draws,
+    )
+    proof split_at_least(groups, draws)
+    add_newer(
+      edit spread,
+      groups.filter(group => group.key.sent >= draws),
+      draws + 1,
+      draws,
+      choices,
+    )
     opens[draws] = spread
   }
 
   opens
 }
 
-fn add_groups(edit opens: Spread, groups: [Group], draws: Size, choices: Choices) {
-  if groups.is_empty() { return }
-  added = opens_of_all(groups, draws, choices)
+// The spread has the groups that were sent at least this many `issues`, and this adds the others.
+fn add_newer(edit opens: Spread, groups: [Group], issues: Int, draws: Size, choices: Choices) {
+  spec longest = choices.most_items
+  proved require draws <= choices.most_chosen and are_within(groups, longest)
+  proved require is_count_of(opens, sent_at_least(groups, issues), longest, draws)
+  claim is_count_of(opens, groups, longest, draws)
+
+  newer = groups.filter(group => group.key.sent < issues)
+  if newer.is_empty() { return }
+  added = opens_of_all(newer, draws, choices)
   sum = opens.plus(added)
+  proof halves_hold_everyone(sum, opens, added, groups, issues, longest, draws)
   opens = sum
 }
 
 // Spreads the groups' readers over how many they open of this many issues.
 fn opens_of_all(groups: [Group], draws: Size, choices: Choices) -> Spread {
-  proved require draws <= choices.most_chosen
-  proved require every group in groups {
-    0 < group.key.sent <= choices.most_items and group.value > 0
-  }
-
-  claim result.readers == groups.sum(group => group.value) and result.parts.size == draws + 1
-  claim is_opens_of(result, groups, choices.most_items, draws)
+  proved require draws <= choices.most_chosen and are_within(groups, choices.most_items)
+  claim is_count_of(result, groups, choices.most_items, draws)
 
   if groups.is_empty() {
     return Spread(0, List.filled(draws + 1, Integer.from_int(0)), Integer.from_int(1))
@@ -149,18 +173,12 @@ fn opens_of_all(groups: [Group], draws: Size, choices: Choices) -> Spread {
   // is much quicker.
   middle = (shortest + longest + 1) / 2
   (older, newer) = parallel.both_complete(
-    () => opens_of_all(sent_at_least(groups, middle), draws, choices),
-    () => opens_of_all(sent_fewer_than(groups, middle), draws, choices),
+    () => opens_of_all(groups.filter(group => group.key.sent >= middle), draws, choices),
+    () => opens_of_all(groups.filter(group => group.key.sent < middle), draws, choices),
   )
-  older.plus(newer)
-}
-
-fn sent_at_least(groups: [Group], issues: Int) -> List<Group> {
-  groups.filter(group => group.key.sent >= issues)
-}
-
-fn sent_fewer_than(groups: [Group], issues: Int) -> List<Group> {
-  groups.filter(group => group.key.sent < issues)
+  opens = older.plus(newer)
+  proof halves_hold_everyone(opens, older, newer, groups, middle, choices.most_items, draws)
+  opens
 }
 
 // The same, for groups that were all sent as many issues.

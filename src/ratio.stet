@@ -18,6 +18,11 @@ pub spec fn Ratio.times(self, other: Ratio) -> Ratio {
   Ratio { top: @top * other.top, bottom: @bottom * other.bottom }
 }
 
+pub proof fn equality_passes_on(a: Ratio, b: Ratio, c: Ratio) {
+  require a.is_equal_to(b), b.is_equal_to(c)
+  claim a.is_equal_to(c)
+}
+
 pub proof fn products_are_equal(a: Ratio, b: Ratio, like_a: Ratio, like_b: Ratio) {
   require a.is_equal_to(like_a), b.is_equal_to(like_b)
   claim a.times(b).is_equal_to(like_a.times(like_b))

@@ -79,21 +79,59 @@ pub spec fn part_after(parts: [Integer], sees: Int, out_of: Int, frequency: Int)
 // This spreads readers over how many they open of some issues. Returns the spread after one of
 // those is left out at random, so that a reader who opened f of n falls by one in f cases of n.
 pub fn Spread.without_one_draw(self) -> Spread {
+  proved require @parts.size > 1
+  claim result.readers == @readers and result.parts.size == @parts.size - 1
+  claim every f in 0..result.parts.size {
+    result.at(f).is_equal_to(Ratio {
+      top: part_without_draw(@parts, f),
+      bottom: @scale.value() * (@parts.size - 1),
+    })
+  }
+
   draws = @parts.size - 1
   parts =
     parallel.filled_by(draws, f => @parts[f].mul_int(draws - f).add(@parts[f + 1].mul_int(f + 1)))
+
+  proof nobody_is_lost(@parts, parts, draws)
 
   // Otherwise the scale would grow with every issue that's left out.
   Spread { readers: @readers, parts, scale: @scale.mul_int(draws) }.in_lowest_terms()
 }
 
+// Those who stay at this frequency, and those who fall to it.
+pub spec fn part_without_draw(parts: [Integer], frequency: Int) -> Int {
+  value_at(parts, frequency) * (parts.size - 1 - frequency)
+    + value_at(parts, frequency + 1) * (frequency + 1)
+}
+
+proof fn nobody_is_lost(before: [Integer], after: [Integer], limit: Int) {
+  require before.size == after.size + 1, 0 <= limit <= after.size
+  require every f, part in after { part.value() == part_without_draw(before, f) }
+  decreases limit
+  claim total(after[..limit]) == total(before[..limit]) * after.size + before[limit].value() * limit
+
+  if limit > 0 { nobody_is_lost(before, after, limit - 1) }
+}
+
 fn Spread.in_lowest_terms(self) -> Spread {
+  claim result.readers == @readers and result.parts.size == @parts.size
+  claim every f in 0..@parts.size { result.at(f).is_equal_to(@at(f)) }
+
   var common = copy @scale
   for part in @parts { common = part.magnitude.gcd(common.magnitude).to_integer() }
-  Spread {
-    readers: @readers,
-    parts: parallel.map(@parts, part => divide_exactly(part, common)),
-    scale: divide_exactly(@scale, common),
+  parts = parallel.map(@parts, part => divide_exactly(part, common))
+  proof total_is_divided(@parts, parts, common.value())
+  Spread { readers: @readers, parts, scale: divide_exactly(@scale, common) }
+}
+
+proof fn total_is_divided(before: [Integer], after: [Integer], divisor: Int) {
+  require before.size == after.size
+  require every f, part in after { part.value() * divisor == before[f].value() }
+  decreases after.size
+  claim total(after) * divisor == total(before)
+
+  if after.size > 0 {
+    total_is_divided(before[..after.size - 1], after[..after.size - 1], divisor)
   }
 }
 

@@ -135,29 +135,104 @@ proof fn cohort_is_exact(opens: Spread, groups: [Group], sent: Int, longest: Int
   }
 }
 
-proof fn opens_add_up(
+spec fn are_within(groups: [Group], longest: Int) -> Bool {
+  every group in groups { 0 < group.key.sent <= longest and group.value > 0 }
+}
+
+// The spread has just these groups' readers, by how many they open of this many issues.
+spec fn is_count_of(opens: Spread, groups: [Group], longest: Int, draws: Int) -> Bool {
+  opens.readers == groups.sum(group => group.value)
+    and opens.parts.size == draws + 1
+    and is_opens_of(opens, groups, longest, draws)
+}
+
+spec fn sent_at_least(groups: [Group], issues: Int) -> List<Group> {
+  groups.filter(group => group.key.sent >= issues)
+}
+
+spec fn sent_fewer_than(groups: [Group], issues: Int) -> List<Group> {
+  groups.filter(group => group.key.sent < issues)
+}
+
+proof fn split_at_least(groups: [Group], issues: Int) {
+  decreases groups.size
+  claim sent_at_least(sent_at_least(groups, issues), issues + 1)
+    == sent_at_least(groups, issues + 1)
+
+  if groups.size > 0 { split_at_least(groups[..groups.size - 1], issues) }
+}
+
+proof fn halves_add_up(groups: [Group], issues: Int, term: fn(Group) -> Int) {
+  claim sent_at_least(groups, issues).sum(term) + sent_fewer_than(groups, issues).sum(term)
+    == groups.sum(term)
+}
+
+proof fn halves_hold_everyone(
   sum: Spread,
-  a: Spread,
-  b: Spread,
-  a_groups: [Group],
-  b_groups: [Group],
+  older: Spread,
+  newer: Spread,
+  groups: [Group],
+  issues: Int,
   longest: Int,
   draws: Int,
 ) {
-  require every f in 0..=draws { sum.at(f).is_equal_to(a.at(f).plus(b.at(f))) }
-  require is_opens_of(a, a_groups, longest, draws), is_opens_of(b, b_groups, longest, draws)
-  claim is_opens_of(sum, a_groups + b_groups, longest, draws)
+  require every f in 0..=draws { sum.at(f).is_equal_to(older.at(f).plus(newer.at(f))) }
+  require is_count_of(older, sent_at_least(groups, issues), longest, draws)
+  require is_count_of(newer, sent_fewer_than(groups, issues), longest, draws)
+  claim older.readers + newer.readers == groups.sum(group => group.value)
+  claim is_opens_of(sum, groups, longest, draws)
 
+  halves_add_up(groups, issues, group => group.value)
   prove every f in 0..=draws {
-    sum.at(f).is_equal_to(expected_opening(a_groups + b_groups, longest, draws, f))
+    sum.at(f).is_equal_to(expected_opening(groups, longest, draws, f))
   } by {
+    halves_add_up(
+      groups,
+      issues,
+      group => model.weight(group, longest)
+        * ways_to_open(group.key.opened, group.key.sent - group.key.opened, draws, f),
+    )
     tops_add_up(
       sum.at(f),
-      a.at(f),
-      b.at(f),
-      all_ways_to_open(a_groups, longest, draws, f),
-      all_ways_to_open(b_groups, longest, draws, f),
+      older.at(f),
+      newer.at(f),
+      all_ways_to_open(sent_at_least(groups, issues), longest, draws, f),
+      all_ways_to_open(sent_fewer_than(groups, issues), longest, draws, f),
       factorial(longest),
+    )
+  }
+}
+
+proof fn one_fewer_is_exact(
+  fewer: Spread,
+  more: Spread,
+  groups: [Group],
+  longest: Int,
+  draws: Int,
+) {
+  require draws >= 0, every group in groups { group.key.sent > draws }
+  require is_count_of(more, groups, longest, draws + 1)
+  require every f in 0..=draws {
+    fewer.at(f).is_equal_to(Ratio {
+      top: part_without_draw(more.parts, f),
+      bottom: more.scale.value() * (draws + 1),
+    })
+  }
+
+  claim is_opens_of(fewer, groups, longest, draws)
+
+  prove every f in 0..=draws {
+    fewer.at(f).is_equal_to(expected_opening(groups, longest, draws, f))
+  } by {
+    model.all_leave_out_one(groups, longest, draws, f)
+    prove more.at(f).is_equal_to(expected_opening(groups, longest, draws + 1, f))
+    prove more.at(f + 1).is_equal_to(expected_opening(groups, longest, draws + 1, f + 1))
+    prove part_without_draw(more.parts, f) * factorial(longest)
+      == more.scale.value() * (draws + 1) * all_ways_to_open(groups, longest, draws, f)
+    equality_passes_on(
+      fewer.at(f),
+      Ratio { top: part_without_draw(more.parts, f), bottom: more.scale.value() * (draws + 1) },
+      expected_opening(groups, longest, draws, f),
     )
   }
 }

@@ -60,6 +60,34 @@ proof fn first_issue_is_skipped(opened: Int, ignored: Int, draws: Int, opens: In
   }
 }
 
+// Leaving out one of some distinct issues at random is the same as drawing one fewer.
+proof fn leave_out_one(opened: Int, ignored: Int, draws: Int, opens: Int) {
+  require opened >= 0, ignored >= 0, 0 <= draws < opened + ignored
+  decreases draws
+  claim (draws + 1) * ways_to_open(opened, ignored, draws, opens)
+    == (draws + 1 - opens) * ways_to_open(opened, ignored, draws + 1, opens)
+      + (opens + 1) * ways_to_open(opened, ignored, draws + 1, opens + 1)
+
+  first_issue_is_skipped(opened, ignored, draws, opens)
+  if draws > 0 {
+    if opened > 0 { leave_out_one(opened - 1, ignored, draws - 1, opens - 1) }
+    if ignored > 0 { leave_out_one(opened, ignored - 1, draws - 1, opens) }
+  }
+}
+
+pub proof fn all_leave_out_one(groups: [Group], longest: Int, draws: Int, opens: Int) {
+  require draws >= 0, every group in groups { group.key.sent > draws }
+  decreases groups.size
+  claim (draws + 1) * all_ways_to_open(groups, longest, draws, opens)
+    == (draws + 1 - opens) * all_ways_to_open(groups, longest, draws + 1, opens)
+      + (opens + 1) * all_ways_to_open(groups, longest, draws + 1, opens + 1)
+
+  if groups.last() is some(group) {
+    all_leave_out_one(groups[..groups.size - 1], longest, draws, opens)
+    leave_out_one(group.key.opened, group.key.sent - group.key.opened, draws, opens)
+  }
+}
+
 proof fn first_issue_is_wasted(
   opened: Int,
   ignored: Int,
