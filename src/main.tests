@@ -845,6 +845,68 @@ test "only with a card is a package named Best mix refused" with scenarios {
   })
 }
 
+const three_issues = "reader,i1,i2,i3\na,1,1,0\nb,0,1,0\nc,-,1,1\n"
+
+fn run_with_names(packages: Str, slots: Str) -> CommandResult {
+  write_file("packages", "package,price,placements\n{packages}")
+  run_with_card(three_issues, "slot,price,chance,available\n{slots}", "packages --goal 1")
+}
+
+test "a name is printed without its direction marks, and with its no-break space" with scenarios {
+  packages = "שלום \u{200f},40,80%\n\u{202a}Two\u{a0}weeks\u{202c},70,2x50%\n"
+  expected = """
+    Audience: 3 readers, from a history of 3 issues
+
+    שלום: 1 placement for 40.00
+    Times seen  Readers    Odds  At least this often     Odds
+             0     1.40  46.67%                 3.00  100.00%
+             1     1.60  53.33%                 1.60   53.33%
+
+    Two\u{a0}weeks: 2 placements for 70.00
+    Times seen  Readers    Odds  At least this often     Odds
+             0     1.34  44.45%                 3.00  100.00%
+             1     1.33  44.44%                 1.66   55.55%
+             2     0.33  11.11%                 0.33   11.11%
+
+    Best mix: 2 placements for 50.00
+    Times seen  Readers    Odds  At least this often     Odds
+             0     1.92  64.00%                 3.00  100.00%
+             1     0.96  32.00%                 1.08   36.00%
+             2     0.12   4.00%                 0.12    4.00%
+
+    Package    Price  Sightings  Readers reached  Per 1,000 reached
+    שלום       40.00       1.60             1.60          25,000.00
+    Two\u{a0}weeks  70.00       2.00             1.66          42,000.00
+    Best mix   50.00       1.20             1.08          46,296.30
+
+    Best mix: the cheapest that meets the goal
+    Slot    Placements   Each   Cost
+    Footer           2  25.00  50.00
+
+    Goal: seen at least once by 1 reader, on average
+    Package    Price  Readers  Meets the goal
+    שלום       40.00     1.60  yes
+    Two\u{a0}weeks  70.00     1.66  yes
+    Best mix   50.00     1.08  yes
+
+    Cheapest package that meets the goal: שלום, for 40.00
+
+    """
+  with_tool(() => {
+    expect run_with_names(packages, "\u{2067}Foot\u{200e}er\u{2069},25,30%,3\n")
+      == CommandResult { stdout: expected }
+  })
+}
+
+test "a no-break space doesn't let a package be named Best mix" with scenarios {
+  with_tool(() => {
+    expect run_with_names("Single,40,80%\nBest\u{a0}mix\u{200e},70,2x50%\n", "Footer,25,30%,3\n")
+      == refusal(
+        "packages, line 3: package 'Best\u{a0}mix' needs another name, since the card's mix has that one"
+      )
+  })
+}
+
 test "options that are missing another, or out of range, are refused" with scenarios {
   (arguments, reason) = each(
     ("packages --card card", "--card needs --goal"),
