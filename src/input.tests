@@ -28,6 +28,12 @@ test "each mistake in a history is refused, with its line" {
   expect history_mistake("reader,x\n\"a,1\n").starts_with("2: ")
 }
 
+test "ids and issues are told apart by a direction mark or a no-break space" {
+  history =
+    read_history("reader,a b,a\u{a0}b,a b\u{200f}\nx y,1,1,1\nx\u{a0}y,1,1,1\nx y\u{200f},1,1,1")
+  expect (history.issues, history.audience) == (3, 3)
+}
+
 test "a blank is never taken for an ignored issue" {
   cell = each("", "2", "yes")
   expect history_mistake("reader,x,y\na,{cell},1\n")

@@ -907,6 +907,92 @@ test "a no-break space doesn't let a package be named Best mix" with scenarios {
   })
 }
 
+const direction_marks =
+  "\u{61c}\u{200e}\u{200f}\u{202a}\u{202b}\u{202c}\u{202d}\u{202e}\u{2066}\u{2067}\u{2068}\u{2069}"
+
+// So few pieces make it common for names to be empty, alike or the mix's.
+table Piece | text: Str {
+  nothing   | ""
+  letter    | "a"
+  accent    | "\u{301}"
+  space     | " "
+  no_break  | "\u{a0}"
+  mix       | "best mix"
+}
+
+type MarkAt = Int where 0 <= it < 12
+type Spelling = List<(Piece, MarkAt?)> where it.size <= 3
+
+fn plain(name: Spelling) -> Text { name.map(((piece, _)) => piece.text).join("") }
+
+fn marked(name: Spelling) -> Text {
+  marks = direction_marks.char_list()
+  name
+    .map(((piece, mark)) => if mark is some(at) {
+      "{piece.text}{marks[at]}"
+    } else {
+      "{piece.text}"
+    })
+    .join("")
+}
+
+// The second row may have nothing but its name.
+fn run_with_two(is_slot: Bool, first: Str, second: Str, is_filled: Bool = true) -> CommandResult {
+  if is_slot {
+    run_with_names(
+      "P,40,80%",
+      "{first},5,30%,1\n{second}{if is_filled { ",6,70%,1" } else { ",,," }}",
+    )
+  } else {
+    run_with_names("{first},5,80%\n{second}{if is_filled { ",6,70%" } else { ",," }}", "S,25,30%,3")
+  }
+}
+
+test "any name acts as if it had no direction marks" (
+  first: Spelling,
+  second: Spelling,
+  is_slot: Bool,
+  is_filled: Bool,
+) with scenarios {
+  with_tool(() => {
+    expect run_with_two(is_slot, marked(first), marked(second), is_filled)
+      == run_with_two(is_slot, plain(first), plain(second), is_filled)
+  })
+}
+
+test "so it does for each mark, inside a name, around it, or with nothing else" with scenarios {
+  mark = each(direction_marks.char_list())
+  is_slot = each(false, true)
+  with_tool(() => {
+    expect run_with_two(is_slot, "{mark} a{mark}b {mark}", " {mark}", false)
+      == run_with_two(is_slot, "ab", "", false)
+    expect run_with_two(is_slot, "a", "{mark}").stderr.ends_with(" has no name\n")
+    expect run_with_two(is_slot, "ab", "A{mark}B").stderr.ends_with(" 'AB' is listed twice\n")
+  })
+}
+
+test "names that differ only in their kind of space are listed twice" (
+  before: Spelling,
+  after: Spelling,
+  is_slot: Bool,
+) with scenarios {
+  spaced = "x{plain(before)} {plain(after)}y"
+  unbroken = spaced.replace(" ", "\u{a0}")
+  (first, second) = each((spaced, unbroken), (unbroken, spaced))
+  with_tool(() => {
+    ran = run_with_two(is_slot, first, second)
+    expect ran.exit_code == 2 and ran.stdout == "" and ran.stderr.ends_with(" is listed twice\n")
+  })
+}
+
+test "the characters beside the marks still tell names apart" with scenarios {
+  other = each("\u{61b}\u{61d}\u{200d}\u{2010}\u{202f}\u{2065}\u{206a}".char_list())
+  with_tool(() => {
+    ran = run_with_two(each(false, true), each("ab", "a b"), "a{other}b")
+    expect ran.exit_code == 0 and ran.stdout.contains("\na{other}b ")
+  })
+}
+
 test "options that are missing another, or out of range, are refused" with scenarios {
   (arguments, reason) = each(
     ("packages --card card", "--card needs --goal"),
