@@ -32,6 +32,7 @@
 - A blank cell in the history is refused, since it could mean either "not opened" or "not sent". Rows with nothing in them are skipped.
 - `-` may stand anywhere, as for a paused subscription, and the order of the issues doesn't matter. Everyone who's listed and was sent an issue is in the audience, so former subscribers should be left off.
 - A reader, an issue, a package or a slot that's listed twice is refused. Spaces around a name are ignored, and case is ignored only in the names of packages and slots.
+- Direction marks (U+061C, U+200E, U+200F, U+202A to U+202E and U+2066 to U+2069) are dropped from the name of a package or a slot before anything else is done with it. So a row with nothing but those for a name, and no other cells filled, is skipped. When such names are compared, a no-break space (U+00A0) counts as an ordinary one, but it's printed as written.
 - A history with no audience is refused, and so are a file with no packages and a package with no placements.
 - A chance needs its % sign, and may have 16 decimal places. A price has no currency sign, nothing between its thousands and at most two decimal places, so `1.500` is refused. It may be 0.
 - "At least" figures, reach and sightings are rounded down. Each frequency is the difference between two "at least" figures, so it may be rounded either way. The price per thousand is rounded to the nearest cent, and is `-` if nobody is reached.

@@ -3,6 +3,7 @@ import csv
 import unicode
 import ./card { Available, Slot, mix_name }
 import ./history { Habit, History, Mark }
+import ./names { key_of, name_in, without_direction_marks }
 import ./packages { Package, Price, parse_price }
 import ./percent { Percent, parse_percent }
 
@@ -170,11 +171,46 @@ fn parse_mark(cell: Str) -> Mark? {
   Mark.all.first_where(mark => mark.symbol == symbol)
 }
 
+// A row of packages or slots is blank if it has nothing but direction marks for a name.
+pub spec fn shows_nothing(row: [List<u8>]) -> Bool {
+  row.size > 0
+    and is_utf8(row[0])
+    and without_direction_marks(row[0]).is_blank()
+    and every cell in row[1..] { is_blank(cell) }
+}
+
+pub spec fn named_rows_of(text: [u8]) -> List<List<List<u8>>> {
+  rows_of(text).filter(row => not shows_nothing(row))
+}
+
+spec fn named_rows_left(reader: csv.Reader) -> List<List<List<u8>>> {
+  rows_left(reader).filter(row => not shows_nothing(row))
+}
+
+fn next_named_row(edit reader: csv.Reader) -> Bool {
+  proved require is_plain_csv(reader)
+  claim is_plain_csv(reader)
+  claim if succeeds and result {
+    named_rows_left(old reader) == [cells(reader)] + named_rows_left(reader)
+  }
+
+  claim if succeeds and not result { named_rows_left(old reader) == [] }
+
+  while next_row(edit reader) {
+    invariant is_plain_csv(reader) and named_rows_left(reader) == named_rows_left(old reader)
+
+    has_name = not without_direction_marks(reader.row[0]).is_blank()
+    if has_name or reader.row[1..].any(cell => not cell.is_blank()) { return true }
+  }
+
+  false
+}
+
 pub spec fn is_row_of(package: Package, row: [List<u8>]) -> Bool {
   row.size == 3
     and is_utf8(row[0])
     and is_utf8(row[1])
-    and package.name == unicode.trim(row[0])
+    and package.name == name_in(row[0])
     and parse_price(row[1].trim()) == package.price
 }
 
@@ -186,8 +222,8 @@ pub fn read_packages(text: Str, issues: Size, has_card: Bool = false) -> List<Pa
 
   // No package is left out of the comparison, or given another's price.
   claim if succeeds {
-    result.size == rows_of(text).size
-      and every i, package in result { is_row_of(package, rows_of(text)[i]) }
+    result.size == named_rows_of(text).size
+      and every i, package in result { is_row_of(package, named_rows_of(text)[i]) }
   }
 
   var reader = csv.reader(text, ',')
@@ -198,14 +234,14 @@ pub fn read_packages(text: Str, issues: Size, has_card: Bool = false) -> List<Pa
 
   var packages = List<Package>(), names = Set<Text>()
   spec var done = List<List<List<u8>>>()
-  while next_row(edit reader) {
-    invariant is_plain_csv(reader) and done + rows_left(reader) == rows_of(text)
+  while next_named_row(edit reader) {
+    invariant is_plain_csv(reader) and done + named_rows_left(reader) == named_rows_of(text)
     invariant packages.size == done.size
       and every i, package in packages { is_row_of(package, done[i]) }
 
     check_width(reader, header.size)
     name = read_name(reader, "package", edit names)
-    if has_card and unicode.name_key(name) == unicode.name_key(mix_name) {
+    if has_card and key_of(name) == key_of(mix_name) {
       fail mistake(reader, "package '{name}' needs another name, since the card's mix has that one")
     }
 
@@ -224,13 +260,11 @@ pub fn read_packages(text: Str, issues: Size, has_card: Bool = false) -> List<Pa
 // `seen` has the keys of the names in earlier rows.
 fn read_name(reader: csv.Reader, noun: Str, edit seen: Set<Text>) -> Text {
   proved require reader.row.size > 0
-  claim if succeeds { result == unicode.trim(reader.row[0]) }
+  claim if succeeds { result == name_in(reader.row[0]) }
 
-  name = unicode.trim(reader.row[0])
+  name = name_in(reader.row[0])
   if name.is_empty() { fail mistake(reader, "the {noun} has no name") }
-  if not seen.add(unicode.name_key(name)) {
-    fail mistake(reader, "{noun} '{name}' is listed twice")
-  }
+  if not seen.add(key_of(name)) { fail mistake(reader, "{noun} '{name}' is listed twice") }
 
   name
 }
@@ -276,7 +310,7 @@ pub spec fn is_row_of_slot(slot: Slot, row: [List<u8>]) -> Bool {
     and is_utf8(row[1])
     and is_utf8(row[2])
     and is_utf8(row[3])
-    and slot.name == unicode.trim(row[0])
+    and slot.name == name_in(row[0])
     and parse_price(row[1].trim()) == slot.price
     and parse_percent(row[2].trim()) == slot.chance
     and parse_available(row[3].trim()) == slot.available
@@ -290,8 +324,8 @@ pub fn read_slots(text: Str) -> List<Slot> {
 
   // No slot is left out of the search, or given another's figures.
   claim if succeeds {
-    result.size == rows_of(text).size
-      and every i, slot in result { is_row_of_slot(slot, rows_of(text)[i]) }
+    result.size == named_rows_of(text).size
+      and every i, slot in result { is_row_of_slot(slot, named_rows_of(text)[i]) }
   }
 
   var reader = csv.reader(text, ',')
@@ -302,8 +336,8 @@ pub fn read_slots(text: Str) -> List<Slot> {
 
   var slots = List<Slot>(), names = Set<Text>()
   spec var done = List<List<List<u8>>>()
-  while next_row(edit reader) {
-    invariant is_plain_csv(reader) and done + rows_left(reader) == rows_of(text)
+  while next_named_row(edit reader) {
+    invariant is_plain_csv(reader) and done + named_rows_left(reader) == named_rows_of(text)
     invariant slots.size == done.size and every i, each in slots { is_row_of_slot(each, done[i]) }
 
     check_width(reader, header.size)
