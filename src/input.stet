@@ -3,7 +3,7 @@ import csv
 import unicode
 import ./card { Available, Slot, mix_name }
 import ./history { Habit, History, Mark }
-import ./names { key_of, name_in, without_direction_marks }
+import ./names { key_of, name_in, unmarked_chars, without_direction_marks }
 import ./packages { Package, Price, parse_price }
 import ./percent { Percent, parse_percent }
 
@@ -174,8 +174,7 @@ fn parse_mark(cell: Str) -> Mark? {
 // A row of packages or slots is blank if it has nothing but direction marks for a name.
 pub spec fn shows_nothing(row: [List<u8>]) -> Bool {
   row.size > 0
-    and is_utf8(row[0])
-    and without_direction_marks(row[0]).is_blank()
+    and (every char in unmarked_chars(row[0]) { is_blank_char(char) })
     and every cell in row[1..] { is_blank(cell) }
 }
 

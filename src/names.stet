@@ -4,12 +4,24 @@ import unicode
 pub fn name_in(cell: Str) -> Text { copy unicode.trim(without_direction_marks(cell)) }
 
 pub fn without_direction_marks(text: Str) -> Text {
+  claim utf8_chars(result) == unmarked_chars(text)
+
   var kept = ""
   for char in text.chars {
+    invariant utf8_chars(kept) + unmarked_chars(_rest) == unmarked_chars(text)
+
     if not is_direction_mark(char) { kept.push_char(char) }
   }
 
   kept
+}
+
+pub spec fn unmarked_chars(text: [u8]) -> List<Int> {
+  utf8_chars(text).filter(
+    code => not (code is 0x61c | 0x200e | 0x200f
+      or 0x202a <= code <= 0x202e
+      or 0x2066 <= code <= 0x2069)
+  )
 }
 
 fn is_direction_mark(char: Char) -> Bool {
