@@ -230,6 +230,14 @@ test "bad input is refused, with the file and the line" with scenarios {
   })
 }
 
+test "a second header isn't counted as a reader" with scenarios {
+  with_tool(() => {
+    write_file("joined", "reader,0,1\nx,1,1\nreader,0,1\n")
+    write_file("packages", "package,price,placements\nSingle,40,80%\n")
+    expect run_command("joined packages") == refusal("joined, line 3: the header is repeated")
+  })
+}
+
 test "a package for 1.500 isn't taken to be cheaper than one for 900" with scenarios {
   with_tool(() => {
     write_file("euros", "package,price,placements\nSingle,900,50%\nPair,1.500,2x50%\n")
