@@ -91,11 +91,21 @@ pub spec fn has_ids_of(history: History, rows: [List<List<u8>>]) -> Bool {
   }
 }
 
+// The row starts as a header does, in any case, and perhaps after a byte-order mark.
+pub spec fn is_like_header(id: [u8]) -> Bool {
+  id.equals_no_case_ascii("reader") or id.equals_no_case_ascii("\u{feff}reader")
+}
+
 // The file has a row for each reader and a column for each issue.
 pub fn read_history(text: Str) -> History {
   claim if succeeds { result.audience > 0 }
   claim if succeeds { is_tally_of(result, rows_of(text)) }
   claim if succeeds { has_ids_of(result, rows_of(text)) }
+
+  // A header is never counted as a reader.
+  claim if succeeds {
+    every id in result.ids.keys() { not is_like_header(id) }
+  }
 
   var reader = csv.reader(text, ',')
   issues = read_issue_names(edit reader)

@@ -28,6 +28,42 @@ test "each mistake in a history is refused, with its line" {
   expect history_mistake("reader,x\n\"a,1\n").starts_with("2: ")
 }
 
+type Export = List<[Mark; 2]> where it.size <= 3
+
+fn rows_text(export: Export, prefix: Str, line_end: Str) -> Text {
+  var text = ""
+  for id, record in export {
+    text += "{prefix}{id},{record.map(mark => mark.symbol).join(",")}{line_end}"
+  }
+
+  text
+}
+
+test "whatever is read as a header is refused where two exports are joined" (
+  first: Export,
+  second: Export,
+  capitals: [Bool; 6],
+) {
+  word =
+    List.filled_by(6, at => (if capitals[at] { "READER" } else { "reader" })[at..at + 1]).join("")
+  id = each("", "\u{feff}") + each("{word}", " {word}\u{a0}", "\"{word}\"")
+  issues = each("0,1", "\"-\",\"1\"", "Jan 1,Jan 8", "1", "0,1,-")
+  line_end = each("\n", "\r\n", "\r")
+  header = "{id},{issues}{line_end}"
+  expect history_mistake("{header}x{",1".repeat(issues.count(",") + 1)}") == "accepted"
+
+  joined = "reader,0,1{line_end}"
+    + rows_text(first, "a", line_end)
+    + header
+    + rows_text(second, "b", line_end)
+  expect history_mistake(joined) == "{first.size + 2}: the header is repeated"
+}
+
+test "an id may have the header's word in it" {
+  id = each("reader1", "readers", "a reader", "reade", "\u{feff}reader1", "\"\"\"reader\"\"\"")
+  expect read_history("reader,0,1\n{id},0,1\n").audience == 1
+}
+
 test "ids and issues are told apart by a direction mark or a no-break space" {
   history =
     read_history("reader,a b,a\u{a0}b,a b\u{200f}\nx y,1,1,1\nx\u{a0}y,1,1,1\nx y\u{200f},1,1,1")
