@@ -17,6 +17,7 @@
 11. With `--up-to N`, no table goes past the row for N times.
 12. `--up-to` changes nothing in the comparison, the choice of the best mix, the goal's section, the caution or the exit code.
 13. No value on the command line is silently dropped.
+14. A header is never counted as a reader.
 
 ## Other rules
 - A reader who was sent fewer issues than a package has placements stays in the audience, and their issues are reused: the placements that they'd notice use up all their issues, and then start again on the same ones. Stopping at their last one would count the rest as ignored, and dropping them would shrink the audience. The report says how many readers this affects, under the package's table.
@@ -25,6 +26,7 @@
 - The caution is printed straight after the recommendation if its exact figure is below the goal. A share is still a share of the whole audience. The figure is rounded down to two places, with commas, even under `--exact`.
 - Only the recommended package can get a caution, and it stays recommended even if a dearer one would need none. There's never a caution if no package meets the goal, for a goal of once, or when no issue was reused.
 - Ids are compared as they're spelled. `AB12` and `ab12` are two readers, and so are two ids that differ only by an invisible character or in how an accent is encoded.
+- A row after the header whose id is `reader`, in any case and with or without a byte-order mark, is refused as a repeated header, whatever its other cells are.
 - A reader who hasn't been sent any issue is left out of the audience, and the report says how many.
 - A goal is a number of readers, or a share of the audience, who are expected to see the sponsor at least some number of times. It's met on average, and isn't a guarantee for one campaign.
 - The odds are those of a reader picked at random, and not those of a whole campaign's total.

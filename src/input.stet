@@ -111,13 +111,14 @@ pub fn read_history(text: Str) -> History {
   issues = read_issue_names(edit reader)
   var history = History(issues.size)
   spec var done = List<List<List<u8>>>()
-  while next_row(edit reader) {
+  while (next_row(edit reader) catch e { fail explain_bad_csv(text, e) }) {
     invariant done + rows_left(reader) == rows_of(text)
     invariant is_tally_of(history, done)
     invariant has_ids_of(history, done)
 
-    check_width(reader, issues.size + 1)
     id = unicode.trim(reader.row[0])
+    if starts_header(id) { fail mistake(reader, repeated_header) }
+    check_width(reader, issues.size + 1)
     if id.is_empty() { fail mistake(reader, "the reader has no id") }
     marks = read_marks(reader, issues)
     if not history.add_reader(id, marks) { fail mistake(reader, "reader '{id}' is listed twice") }
@@ -129,6 +130,26 @@ pub fn read_history(text: Str) -> History {
   }
 
   history
+}
+
+const repeated_header = "the header is repeated"
+
+// The second of two joined exports may still have its byte-order mark.
+fn starts_header(id: Str) -> Bool {
+  claim if is_like_header(id) { result }
+
+  unicode.trim(id.trim_prefix("\u{feff}")).equals_no_case_ascii("reader")
+}
+
+// A byte-order mark before a quote isn't valid CSV, so such a header never gets as far as a row.
+fn explain_bad_csv(text: Str, take bad: Mistake) -> Mistake {
+  if bad.line is some(line)
+      and text.split('\n').get(line - 1)?.strip_prefix("\u{feff}\"") is some(quoted)
+      and starts_header(quoted.cut('"').0) {
+    return Mistake { line, message: repeated_header }
+  }
+
+  bad
 }
 
 fn read_issue_names(edit reader: csv.Reader) -> List<Text> {

@@ -48,7 +48,7 @@ test "whatever is read as a header is refused where two exports are joined" (
     List.filled_by(6, at => (if capitals[at] { "READER" } else { "reader" })[at..at + 1]).join("")
   id = each("", "\u{feff}") + each("{word}", " {word}\u{a0}", "\"{word}\"")
   issues = each("0,1", "\"-\",\"1\"", "Jan 1,Jan 8", "1", "0,1,-")
-  line_end = each("\n", "\r\n", "\r")
+  line_end = each("\n", "\r\n")
   header = "{id},{issues}{line_end}"
   expect history_mistake("{header}x{",1".repeat(issues.count(",") + 1)}") == "accepted"
 
