@@ -111,7 +111,7 @@ fn opens_without_reuse(groups: [Group], choices: Choices) -> List<Spread> {
   }
 
   most = choices.most_chosen
-  var opens = List.filled(most + 1, Spread.unreached(0))
+  var opens = List.filled(most + 1, Spread.of_nobody(0))
   opens[most] = opens_of_all(groups.filter(group => group.key.sent >= most), most, choices)
   for draws in reverse 0..most {
     invariant opens.size == most + 1 and every n in draws..=most {
@@ -160,9 +160,7 @@ fn opens_of_all(groups: [Group], draws: Size, choices: Choices) -> Spread {
   proved require draws <= choices.most_chosen and are_within(groups, choices.most_items)
   claim is_count_of(result, groups, choices.most_items, draws)
 
-  if groups.is_empty() {
-    return Spread(0, List.filled(draws + 1, Integer.from_int(0)), Integer.from_int(1))
-  }
+  if groups.is_empty() { return Spread.of_nobody(draws) }
 
   records = groups.map(group => group.key.sent)
   shortest = records.min() else panic("there are groups")
@@ -172,12 +170,14 @@ fn opens_of_all(groups: [Group], draws: Size, choices: Choices) -> Spread {
   // Groups that were sent about as many issues have a small common scale, so adding those up first
   // is much quicker.
   middle = (shortest + longest + 1) / 2
-  (older, newer) = parallel.both_complete(
-    () => opens_of_all(groups.filter(group => group.key.sent >= middle), draws, choices),
-    () => opens_of_all(groups.filter(group => group.key.sent < middle), draws, choices),
+  older = groups.filter(group => group.key.sent >= middle)
+  newer = groups.filter(group => group.key.sent < middle)
+  (of_older, of_newer) = parallel.both_complete(
+    () => opens_of_all(older, draws, choices),
+    () => opens_of_all(newer, draws, choices),
   )
-  opens = older.plus(newer)
-  proof halves_hold_everyone(opens, older, newer, groups, middle, choices.most_items, draws)
+  opens = of_older.plus(of_newer)
+  proof halves_hold_everyone(opens, of_older, of_newer, groups, middle, choices.most_items, draws)
   opens
 }
 

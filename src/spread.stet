@@ -46,6 +46,13 @@ pub fn Spread.unreached(readers: Int) -> Spread {
   Spread { readers, parts: [Integer.from_int(readers)], scale: Integer.from_int(1) }
 }
 
+pub fn Spread.of_nobody(most_times: Size) -> Spread {
+  claim result.readers == 0 and result.parts.size == most_times + 1
+  claim every part in result.parts { part.value() == 0 }
+
+  Spread(0, List.filled(most_times + 1, Integer.from_int(0)), Integer.from_int(1))
+}
+
 // Returns the spread after one more placement, which a reader sees with the chance `sees / out_of`.
 // Each reader either stays or moves up by one, so none is counted twice.
 pub fn Spread.after_placement(self, sees: Int, out_of: Int) -> Spread {

@@ -176,13 +176,12 @@ proof fn halves_hold_everyone(
   longest: Int,
   draws: Int,
 ) {
+  require sum.readers == older.readers + newer.readers and sum.parts.size == draws + 1
   require every f in 0..=draws { sum.at(f).is_equal_to(older.at(f).plus(newer.at(f))) }
   require is_count_of(older, sent_at_least(groups, issues), longest, draws)
   require is_count_of(newer, sent_fewer_than(groups, issues), longest, draws)
-  claim older.readers + newer.readers == groups.sum(group => group.value)
-  claim is_opens_of(sum, groups, longest, draws)
+  claim is_count_of(sum, groups, longest, draws)
 
-  halves_add_up(groups, issues, group => group.value)
   prove every f in 0..=draws {
     sum.at(f).is_equal_to(expected_opening(groups, longest, draws, f))
   } by {
@@ -227,8 +226,6 @@ proof fn one_fewer_is_exact(
     model.all_leave_out_one(groups, longest, draws, f)
     prove more.at(f).is_equal_to(expected_opening(groups, longest, draws + 1, f))
     prove more.at(f + 1).is_equal_to(expected_opening(groups, longest, draws + 1, f + 1))
-    prove part_without_draw(more.parts, f) * factorial(longest)
-      == more.scale.value() * (draws + 1) * all_ways_to_open(groups, longest, draws, f)
     equality_passes_on(
       fewer.at(f),
       Ratio { top: part_without_draw(more.parts, f), bottom: more.scale.value() * (draws + 1) },
