@@ -229,8 +229,8 @@ fn next_named_row(edit reader: csv.Reader) -> Bool {
   while next_row(edit reader) {
     invariant is_plain_csv(reader) and named_rows_left(reader) == named_rows_left(old reader)
 
-    has_name = not without_direction_marks(reader.row[0]).is_blank()
-    if has_name or reader.row[1..].any(cell => not cell.is_blank()) { return true }
+    if reader.row[1..].any(cell => not cell.is_blank()) { return true }
+    if not without_direction_marks(reader.row[0]).is_blank() { return true }
   }
 
   false
