@@ -1,7 +1,7 @@
 # Notes
 
 ## Open questions
-- Is a line under the table the right way to keep rule 2 under `--up-to`? The ticket's examples leave out only rows of zeros. Where some readers see a package more than N times, just dropping their rows would leave a page that adds up to less than the audience. So the table is cut as the ticket asks, and one line that it doesn't ask for gives the rest. The other way would be a last row for "N or more", which loses the figure for just N times.
+None.
 
 ## Rules that must always hold
 1. A reader counts once toward reach, however many placements they see.

@@ -39,6 +39,8 @@ That prints a table for each package, and ends like this:
 | `--up-to 2` | End each package's table at the row for this many times. |
 | `--exact` | Print each package's table as exact fractions. |
 
+An option that takes a value may be given only once.
+
 It exits with 1 if no package meets the goal, 2 for bad input, and 3 if output was lost.
 
 ## Shorter tables
@@ -88,7 +90,7 @@ That ends like this:
 
 A mix has at least one placement, and no more than the history has issues. If no mix meets the goal, you get the closest. [NOTES.md](NOTES.md) says how ties are settled. A discounted package can still beat the mix, and none of your packages may be named `Best mix`.
 
-Every mix is tried, so **a card may allow at most 1,000,000 mixes.** One that allows more is refused, and `--most` brings the number down. Four slots with 52 of each allow 367,289 mixes in 52 issues. For 100,000 readers that takes under half a second, or 1.3 seconds if the chances have 16 decimal places. Long mixes are slower, even if the best one turns out short. In 365 issues, cards near the limit took 9 to 19 seconds, or 48 with such chances.
+Every mix that could be the best is tried, so **a card may allow at most 1,000,000 mixes.** One that allows more is refused, and `--most` brings the number down. Four slots with 52 of each allow 367,289 mixes in 52 issues. Short mixes are tried first, so a slot that never sells out is no trouble if a few placements meet the goal. See [how long it takes](#how-long-it-takes).
 
 ## The caution
 A reader who was sent fewer issues than a package has placements has their issues reused, so someone who opened their only issue is taken to open every one. That's a limit of the forecast: **reuse tends to understate how many readers are reached, and to overstate how many see the sponsor often.**
@@ -110,7 +112,7 @@ All are CSV, in UTF-8 and with commas. The history has a row for each current su
     r1,1,1,0,1
     r2,-,-,1,0
 
-Ids are compared as they're spelled, so `AB12` and `ab12` are two readers. If you join two exports, spell the ids alike, or one person will count twice.
+Ids are compared as they're spelled, so `AB12` and `ab12` are two readers. If you join two exports, spell the ids alike, or one person will count twice. Take out the second header too: **no reader's id may be `reader`,** in any case, and such a row is refused as a repeated header. Ids such as `reader1` are fine.
 
 A package has a name, a price, and each placement's chance of being noticed by someone who opens its issue. `2x50%` is short for `50% 50%`.
 
@@ -118,20 +120,40 @@ A package has a name, a price, and each placement's chance of being noticed by s
     Headline,50,80%
     Launch,110,80% 2x50%
 
+In the name of a package or a slot, direction marks are dropped, such as the right-to-left mark that can come with pasted text. Two names are the same if they differ only in case, in how an accent is encoded, or by a no-break space in place of an ordinary one. **Other look-alike names aren't caught,** such as one with a Cyrillic `е` or a zero-width space.
+
 ## How it counts
 Readers who were sent as many issues, and opened as many, form a group. A package's placements fall in distinct issues, drawn at random from those that the reader was sent, and each is noticed independently. If a reader has too few issues, theirs are used again ([NOTES.md](NOTES.md) says why). All the arithmetic is exact, and only what's printed is rounded.
 
-A million readers of 52 issues take about a second and 170 MB. Long packages are slower, and use every core. On four cores, 365 placements in 365 issues take 2 seconds for 20,000 readers and 9 for 300,000, and 730 in 730 take 12 seconds for 20,000. With `--times 2` or more, checking for a caution can double that, if issues were reused.
+## How long it takes
+These times are on four cores.
+
+| History | Job | Seconds |
+|-|-|-:|
+| 1,000,000 readers of 52 issues | 52 placements, in 170 MB | 0.5 |
+| 20,000 readers of 365 issues | 365 placements | 1 |
+| 300,000 readers of 365 issues | 365 placements | 4 |
+| 20,000 readers of 3,650 issues | 365 placements | 2 |
+| The same | With a goal of 3 times, and so a check for a caution | 2.5 |
+| 1,825 readers of 1,825 issues | A card with 9,999 Footers, of which 6 meet the goal | 0.05 |
+| 100,000 readers of 52 issues | A card of 367,289 mixes | 0.3 |
+| The same | With chances of 16 decimal places | 1 |
+
+These are still slow, and print nothing until they're done:
+
+- **A package of several years.** The time grows with about the cube of its length, most of all if many readers' issues are reused. 730 placements take 5 to 8 seconds for 20,000 readers, and 1,825 take 35 seconds for the 1,825 readers above. With `--times 2` or more, checking for a caution can double that.
+- **A card whose long mixes can't be ruled out.** That's when no short mix meets the goal, or when so much is free or nearly free that a long mix could cost as little. With a goal that no mix meets, the card of Footers takes a minute, and four readers of 3,650 issues take half a minute and 7 GB. `--most 365` brings the minute down to a second. In 365 issues, cards of about 900,000 mixes take 5 to 9 seconds with such a goal, or 50 with chances of 16 decimal places.
 
 ## What's proved
 These hold for any history, packages and card, if the program gets as far as an answer. It isn't proved that it never panics.
 
 - **Each row counts once.** No two rows of an accepted history have ids that are spelled the same. Each reader is grouped by how many `1`s and `0`s their row has, or left out if it has neither. Reach is never more than the audience.
+- **A header isn't a reader.** No id in an accepted history is `reader`, in any case, with or without a byte-order mark straight before it.
 - **The figures are exact.** For a reader who was sent at least as many issues as the package has placements, they're those of a random choice of distinct issues. For one who was sent fewer, they follow the rule for reuse in [NOTES.md](NOTES.md). [src/model.stet](src/model.stet) defines both, by counting equally likely cases.
 - **They add up.** Expected readers at all frequencies, including zero, add up exactly to the audience, and none is negative.
 - **Issues from before someone subscribed never count as ignored.** A `-` plays no part in a reader's group, and a package's figures depend only on its chances and on how many readers are in each group. A column of nothing but `-` still allows one more placement, so it can change the best mix.
 - **Adding a placement never lowers reach,** wherever it goes in the package.
-- **The right package is chosen.** Every package in the file is compared, under its own name and price. The one that's chosen meets the goal, and no cheaper one does. If any meets it, one is chosen. At the same price, the one with more readers toward the goal wins, and then the earlier row.
+- **The right package is chosen.** Every package in the file is compared, under its own name and price. A name loses its direction marks, and a row with nothing else in it is skipped. The one that's chosen meets the goal, and no cheaper one does. If any meets it, one is chosen. At the same price, the one with more readers toward the goal wins, and then the earlier row.
 - **The best mix is the best.** Every slot on the card is searched, under its own name and figures. The mix that's found is one that the card, the number of issues and `--most` allow. It's the cheapest that meets the goal, and at the same price it has the most readers toward the goal. If none meets the goal, it has the most such readers, and is the cheapest that has that many. A remaining tie goes to fewer placements.
 - **The mix is judged as a listed package would be.** The search goes by the same exact figures. The package that's made of the mix has just its placements, and costs the sum of their prices.
 - **The caution follows its rule.** For a goal of N times, a package that meets it gets a caution exactly when it would miss it on just the readers who have opened at least N issues. The caution's figure is exactly their part of the count. So there's always one if the goal needs more such readers than there are. There's never one for a goal of once, or if no issue was reused. A package can still depend on reuse and get [no caution](#the-caution).
@@ -144,9 +166,10 @@ The proofs start at the cells that Stet's CSV library finds, and end before anyt
 The big integers' greatest common divisor isn't proved, and fractions are reduced by it. So every call checks that it leaves no remainder, and panics if it does.
 
 ## What's only tested
-- That a valid file is accepted, and that each mistake is refused with its line.
+- That a valid file is accepted, and that each mistake is refused with its line. That includes a repeated header with spaces or quotes after its byte-order mark.
+- Which names count as the same, and that a name with direction marks is printed and refused just as it would be without them.
 - Reading a price, a chance, a number available or a goal from its text, writing out `3x35%` as three placements, and giving each package the placements in its own row.
-- That the command passes on the right files, options and number of issues, and forecasts the best mix along with the listed packages. Its exit codes are only tested too.
+- That the command passes on the right files, options and number of issues, and forecasts the best mix along with the listed packages. Its exit codes, and refusing an option that's given twice, are only tested too.
 - That each figure is printed in its place, that a table's step of rounding is 0.01, that the other figures are rounded in the right direction, and the count of readers whose issues were reused. The whole output is compared with the textbook formula's, on generated histories of 52 issues. The layout and `--exact`, with its lowest terms, have only examples.
 - That `--up-to` ends each table at the right row, prints the line for the rest, and changes nothing else in the output or the exit code. Those runs are compared with the formula's too.
 - Counting a card's mixes for the limit, settling the last tie between mixes by the card's order, and the section that lists the best mix's slots.
