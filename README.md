@@ -153,7 +153,7 @@ These hold for any history, packages and card, if the program gets as far as an 
 - **They add up.** Expected readers at all frequencies, including zero, add up exactly to the audience, and none is negative.
 - **Issues from before someone subscribed never count as ignored.** A `-` plays no part in a reader's group, and a package's figures depend only on its chances and on how many readers are in each group. A column of nothing but `-` still allows one more placement, so it can change the best mix.
 - **Adding a placement never lowers reach,** wherever it goes in the package.
-- **The right package is chosen.** Every package in the file is compared, under its own name and price. A name loses its direction marks, and a row with nothing else in it is skipped. The one that's chosen meets the goal, and no cheaper one does. If any meets it, one is chosen. At the same price, the one with more readers toward the goal wins, and then the earlier row.
+- **The right package is chosen.** Every package in the file is compared, under its own name and price. Only a row that's blank, or has nothing but direction marks for a name, is skipped. The one that's chosen meets the goal, and no cheaper one does. If any meets it, one is chosen. At the same price, the one with more readers toward the goal wins, and then the earlier row.
 - **The best mix is the best.** Every slot on the card is searched, under its own name and figures. The mix that's found is one that the card, the number of issues and `--most` allow. It's the cheapest that meets the goal, and at the same price it has the most readers toward the goal. If none meets the goal, it has the most such readers, and is the cheapest that has that many. A remaining tie goes to fewer placements.
 - **The mix is judged as a listed package would be.** The search goes by the same exact figures. The package that's made of the mix has just its placements, and costs the sum of their prices.
 - **The caution follows its rule.** For a goal of N times, a package that meets it gets a caution exactly when it would miss it on just the readers who have opened at least N issues. The caution's figure is exactly their part of the count. So there's always one if the goal needs more such readers than there are. There's never one for a goal of once, or if no issue was reused. A package can still depend on reuse and get [no caution](#the-caution).
@@ -167,7 +167,7 @@ The big integers' greatest common divisor isn't proved, and fractions are reduce
 
 ## What's only tested
 - That a valid file is accepted, and that each mistake is refused with its line. That includes a repeated header with spaces or quotes after its byte-order mark.
-- Which names count as the same, and that a name with direction marks is printed and refused just as it would be without them.
+- Taking a name from its cell, so that it's trimmed, printed and refused just as it would be without direction marks, and which names count as the same.
 - Reading a price, a chance, a number available or a goal from its text, writing out `3x35%` as three placements, and giving each package the placements in its own row.
 - That the command passes on the right files, options and number of issues, and forecasts the best mix along with the listed packages. Its exit codes, and refusing an option that's given twice, are only tested too.
 - That each figure is printed in its place, that a table's step of rounding is 0.01, that the other figures are rounded in the right direction, and the count of readers whose issues were reused. The whole output is compared with the textbook formula's, on generated histories of 52 issues. The layout and `--exact`, with its lowest terms, have only examples.
