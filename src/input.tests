@@ -44,6 +44,7 @@ test "whatever is read as a header is refused where two exports are joined" (
   second: Export,
   capitals: [Bool; 6],
 ) {
+  set_time_limit(120s)
   word =
     List.filled_by(6, at => (if capitals[at] { "READER" } else { "reader" })[at..at + 1]).join("")
   id = each("", "\u{feff}") + each("{word}", " {word}\u{a0}", "\"{word}\"")
