@@ -2,53 +2,10 @@
 import big { Integer }
 import tasks
 import server/scenarios { CommandResult, run_command, start_command, write_file }
+import ./command { full_report, history_csv, packages_csv, refusal, run_on, with_tool }
 import ./formula { Reader, Readers, plus, weeks }
 import ./fraction { Fraction }
 import ./percent { Percent }
-
-const history_csv = """
-  reader,Jan 1,Jan 8,Jan 15
-  loyal,1,1,1
-  casual,0,1,0
-  late,-,-,1
-  silent,0,0,0
-  new,-,-,-
-  """
-
-const packages_csv = """
-  package,price,placements
-  Single,100,50%
-  Pair,1500.5,100% 50%
-  """
-
-fn with_tool(scene: fn()) {
-  files = [("history", history_csv), ("packages", packages_csv)]
-  scenarios.run(main, autostart: false, files: files.map(x => (x.0, x.1.bytes)), scene)
-}
-
-// Worked by hand. For Pair, `loyal` and `late` see it once or twice at even odds, and `casual` sees
-// it once with the chance 1/3 + 1/6.
-const full_report = """
-  Audience: 4 readers, from a history of 3 issues
-  Left out: 1 reader with no issues sent yet
-
-  Single: 1 placement for 100.00
-  Times seen  Readers    Odds  At least this often     Odds
-           0     2.84  70.84%                 4.00  100.00%
-           1     1.16  29.16%                 1.16   29.16%
-
-  Pair: 2 placements for 1,500.50
-  Times seen  Readers    Odds  At least this often     Odds
-           0     1.50  37.50%                 4.00  100.00%
-           1     1.50  37.50%                 2.50   62.50%
-           2     1.00  25.00%                 1.00   25.00%
-  Issues were reused for 1 reader sent fewer than 2.
-
-  Package     Price  Sightings  Readers reached  Per 1,000 reached
-  Single     100.00       1.16             1.16          85,714.29
-  Pair     1,500.50       3.50             2.50         600,200.00
-
-  """
 
 test "it prints the expected readers at each frequency, and compares the packages" with scenarios {
   with_tool(() => {
@@ -58,8 +15,7 @@ test "it prints the expected readers at each frequency, and compares the package
 
 test "a package that nobody notices has no price per thousand" with scenarios {
   with_tool(() => {
-    write_file("hidden", "package,price,placements\nHidden,5,0%\n")
-    expect run_command("history hidden").stdout.ends_with("0.00                  -\n")
+    expect run_on(history_csv, "Hidden,5,0%\n").stdout.ends_with("0.00                  -\n")
   })
 }
 
@@ -76,7 +32,7 @@ test "--exact prints fractions" with scenarios {
 }
 
 test "it names the cheapest package that meets the goal" with scenarios {
-  verdict = """
+  section = """
     Goal: seen at least once by 62.5% of the audience, on average
     Package     Price  Readers  Meets the goal
     Single     100.00     1.16  no
@@ -86,13 +42,13 @@ test "it names the cheapest package that meets the goal" with scenarios {
     """
   with_tool(() => {
     expect run_command("history packages --goal 62.5%")
-      == CommandResult { stdout: "{full_report}\n{verdict}\n" }
+      == CommandResult { stdout: "{full_report}\n{section}\n" }
     expect run_command("history packages --goal 1").stdout.ends_with(": Single, for 100.00\n")
   })
 }
 
 test "it says so if no package meets the goal" with scenarios {
-  verdict = """
+  section = """
     Goal: seen at least 2 times by 2 readers, on average
     Package     Price  Readers  Meets the goal
     Single     100.00     0.00  no
@@ -102,7 +58,7 @@ test "it says so if no package meets the goal" with scenarios {
     """
   with_tool(() => {
     expect run_command("history packages --goal 2 --times 2")
-      == CommandResult { exit_code: 1, stdout: "{full_report}\n{verdict}\n" }
+      == CommandResult { exit_code: 1, stdout: "{full_report}\n{section}\n" }
   })
 }
 
@@ -120,10 +76,7 @@ const month = "Month,200,4x100%\n"
 const footer = "Footer,70,4x50%\n"
 
 // Returns the exit code, and what's printed after the goal's table.
-fn verdict_on(history: Str, packages: Str, options: Str) -> (Int, Text) {
-  write_file("history", history)
-  write_file("packages", "package,price,placements\n{packages}")
-  ran = run_command("history packages {options}")
+fn verdict(ran: CommandResult) -> (Int, Text) {
   expect ran.stderr == ""
   (ran.exit_code, ran.stdout.split_text("\n\n").last() else "")
 }
@@ -141,21 +94,21 @@ fn caution_text(times: Int, figure: Str) -> Text {
 test "three people who opened their one issue meet a goal only with a caution" with scenarios {
   history = "reader,w1,w2,w3,w4\nAB12,-,-,-,1\nab12,-,-,-,1\nc,-,-,-,1\n"
   with_tool(() => {
-    expect verdict_on(history, month, "--goal 3 --times 3")
+    expect verdict(run_on(history, month, options: "--goal 3 --times 3"))
       == (0, recommended("Month, for 200.00") + caution_text(3, "0.00"))
   })
 }
 
 test "a package with a caution stays recommended, though a dearer one needs none" with scenarios {
   with_tool(() => {
-    expect verdict_on(young_history, month + footer, "--goal 2 --times 2")
+    expect verdict(run_on(young_history, month + footer, options: "--goal 2 --times 2"))
       == (0, recommended("Footer, for 70.00") + caution_text(2, "1.62"))
   })
 }
 
 test "the caution's figure is rounded down under --exact too" with scenarios {
   with_tool(() => {
-    expect verdict_on(young_history, footer, "--goal 2 --times 2 --exact")
+    expect verdict(run_on(young_history, footer, options: "--goal 2 --times 2 --exact"))
       == (0, recommended("Footer, for 70.00") + caution_text(2, "1.62"))
   })
 }
@@ -163,14 +116,15 @@ test "the caution's figure is rounded down under --exact too" with scenarios {
 test "the caution's figure has commas" with scenarios {
   rows = List.filled_by(1001, id => if id == 0 { "new,-,1" } else { "{id},1,1" })
   with_tool(() => {
-    expect verdict_on("reader,a,b\n{rows.join("\n")}", "Both,1,2x100%", "--goal 1001 --times 2")
-      == (0, recommended("Both, for 1.00") + caution_text(2, "1,000.00"))
+    expect verdict(
+      run_on("reader,a,b\n{rows.join("\n")}", "Both,1,2x100%", options: "--goal 1001 --times 2")
+    ) == (0, recommended("Both, for 1.00") + caution_text(2, "1,000.00"))
   })
 }
 
 test "a share is still a share of the whole audience" with scenarios {
   with_tool(() => {
-    expect verdict_on(young_history, month, "--goal 80% --times 2")
+    expect verdict(run_on(young_history, month, options: "--goal 80% --times 2"))
       == (0, recommended("Month, for 200.00") + caution_text(2, "3.00"))
   })
 }
@@ -179,22 +133,23 @@ test "a share is still a share of the whole audience" with scenarios {
 test "reaching the goal exactly needs no caution, but the smallest amount less does"
     with scenarios {
   with_tool(() => {
-    expect verdict_on(young_history, month + footer, "--goal 3 --times 2")
+    expect verdict(run_on(young_history, month + footer, options: "--goal 3 --times 2"))
       == (0, recommended("Month, for 200.00"))
-    expect verdict_on(young_history, footer, "--goal 32.5% --times 2")
+    expect verdict(run_on(young_history, footer, options: "--goal 32.5% --times 2"))
       == (0, recommended("Footer, for 70.00"))
-    expect verdict_on(young_history, footer, "--goal 32.5000000000000001% --times 2")
+    expect verdict(run_on(young_history, footer, options: "--goal 32.5000000000000001% --times 2"))
       == (0, recommended("Footer, for 70.00") + caution_text(2, "1.62"))
   })
 }
 
 test "there's no caution for a goal of once, of nobody, or that isn't met" with scenarios {
   with_tool(() => {
-    expect verdict_on(young_history, month + footer, "--goal 5")
+    expect verdict(run_on(young_history, month + footer, options: "--goal 5"))
       == (0, recommended("Month, for 200.00"))
-    expect verdict_on(young_history, month + footer, "--goal 0 --times 9223372036854775807")
-      == (0, recommended("Footer, for 70.00"))
-    expect verdict_on(young_history, month + footer, "--goal 5 --times 2")
+    expect verdict(
+      run_on(young_history, month + footer, options: "--goal 0 --times 9223372036854775807")
+    ) == (0, recommended("Footer, for 70.00"))
+    expect verdict(run_on(young_history, month + footer, options: "--goal 5 --times 2"))
       == (1, "No package meets the goal.\n")
   })
 }
@@ -211,10 +166,6 @@ test "a goal that makes no sense is refused" with scenarios {
     refused = run_command("history packages {options}")
     expect refused.exit_code == 2 and refused.stdout == ""
   })
-}
-
-fn refusal(message: Str) -> CommandResult {
-  CommandResult { exit_code: 2, stderr: "reach: {message}\n" }
 }
 
 test "bad input is refused, with the file and the line" with scenarios {
@@ -248,8 +199,7 @@ test "a package for 1.500 isn't taken to be cheaper than one for 900" with scena
 
 test "a package's name can't send escapes to the terminal" with scenarios {
   with_tool(() => {
-    write_file("odd", "package,price,placements\nA\u{1b}[2J,1,5%\n")
-    printed = run_command("history odd").stdout
+    printed = run_on(history_csv, "A\u{1b}[2J,1,5%\n").stdout
     expect printed.contains("A\u{fffd}[2J") and not printed.contains("\u{1b}")
   })
 }
@@ -299,8 +249,8 @@ fn history_file(readers: [Reader]) -> Text {
   text
 }
 
-fn packages_file(deals: [Deal]) -> Text {
-  var text = "package,price,placements\n"
+fn package_rows(deals: [Deal]) -> Text {
+  var text = ""
   for at, deal in deals {
     text += "P{at},{places(deal.cents)},{deal.chances.map(chance => "{chance.text()}%").join(" ")}\n"
   }
@@ -438,10 +388,9 @@ fn real_run(
   times: GoalTimes,
   up_to: LastRow? = none,
 ) -> CommandResult {
-  write_file("history", history_file(readers))
-  write_file("packages", packages_file(deals))
   option = up_to.map(last => " --up-to {last}") else ""
-  ran = run_command("history packages --goal {share}% --times {times}{option}")
+  options = "--goal {share}% --times {times}{option}"
+  ran = run_on(history_file(readers), package_rows(deals), options: options)
   CommandResult { ..ran, stdout: without_layout(ran.stdout) }
 }
 
@@ -506,19 +455,12 @@ const six_issues = """
   r8,-,-,-,-,-,1
   """
 
-const rate_card = """
-  slot,price,chance,available
+const four_slots = """
   Headline,50,80%,2
   Middle,32.50,55%,3
   Footer,14,25%,10
   Takeover,1,100%,0
   """
-
-fn run_with_card(history: Str, card: Str, arguments: Str) -> CommandResult {
-  write_file("history", history)
-  write_file("card", card)
-  run_command("history --card card {arguments}")
-}
 
 test "the best mix is listed last, and beats dearer packages" with scenarios {
   stdout = """
@@ -565,8 +507,8 @@ test "the best mix is listed last, and beats dearer packages" with scenarios {
 
     """
   with_tool(() => {
-    write_file("packages", "package,price,placements\nSingle,50,80%\nBundle,85,2x80%\n")
-    expect run_with_card(six_issues, rate_card, "packages --goal 55%") == CommandResult { stdout }
+    packages = "Single,50,80%\nBundle,85,2x80%\n"
+    expect run_on(six_issues, packages, four_slots, "--goal 55%") == CommandResult { stdout }
   })
 }
 
@@ -606,8 +548,8 @@ test "--most holds the mix, but not a listed package" with scenarios {
 
     """
   with_tool(() => {
-    write_file("packages", "package,price,placements\nLaunch,150,2x80% 55%\n")
-    expect run_with_card(six_issues, rate_card, "packages --goal 70% --most 2")
+    packages = "Launch,150,2x80% 55%\n"
+    expect run_on(six_issues, packages, four_slots, "--goal 70% --most 2")
       == CommandResult { stdout }
   })
 }
@@ -644,14 +586,14 @@ test "a card needs no packages, and gives its closest mix if none meets the goal
 
     """
   with_tool(() => {
-    expect run_with_card(six_issues, rate_card, "--goal 7")
+    expect run_on(six_issues, slots: four_slots, options: "--goal 7")
       == CommandResult { exit_code: 1, stdout }
   })
 }
 
 test "a mix that rests on reused issues gets the caution" with scenarios {
   history = "reader,w1,w2,w3\nr1,1,1,0\nr2,-,-,1\nr3,-,-,1\nr4,-,-,-\n"
-  card = "slot,price,chance,available\nHeadline,50,100%,1\nFooter,20,50%,3\n"
+  slots = "Headline,50,100%,1\nFooter,20,50%,3\n"
   stdout = """
     Audience: 3 readers, from a history of 3 issues
     Left out: 1 reader with no issues sent yet
@@ -681,14 +623,14 @@ test "a mix that rests on reused issues gets the caution" with scenarios {
 
     """
   with_tool(() => {
-    expect run_with_card(history, card, "--goal 1 --times 2 --exact") == CommandResult { stdout }
+    expect run_on(history, slots: slots, options: "--goal 1 --times 2 --exact")
+      == CommandResult { stdout }
   })
 }
 
 test "a listed package wins a tie with the best mix" with scenarios {
   history = "reader,w1,w2,w3,w4\nr1,1,1,1,1\nr2,1,1,1,1\nr3,1,1,1,1\nr4,1,1,1,1\n"
-  card =
-    "slot,price,chance,available\nFooter,10,50%,4\nThanks,0,0%,2\nLeft,20,75%,1\nRight,20,75%,1\n"
+  slots = "Footer,10,50%,4\nThanks,0,0%,2\nLeft,20,75%,1\nRight,20,75%,1\n"
   stdout = """
     Audience: 4 readers, from a history of 4 issues
 
@@ -720,8 +662,8 @@ test "a listed package wins a tie with the best mix" with scenarios {
 
     """
   with_tool(() => {
-    write_file("packages", "package,price,placements\nPair,20,2x50%\n")
-    expect run_with_card(history, card, "packages --goal 3") == CommandResult { stdout }
+    packages = "Pair,20,2x50%\n"
+    expect run_on(history, packages, slots, "--goal 3") == CommandResult { stdout }
   })
 }
 
@@ -742,8 +684,7 @@ const half_year = """
   """
 
 test "the best mix of four slots over half a year" with scenarios {
-  card = """
-    slot,price,chance,available
+  slots = """
     Headline,400,80%,6
     Middle,230,55%,26
     Footer,135,30%,26
@@ -783,7 +724,8 @@ test "the best mix of four slots over half a year" with scenarios {
 
     """
   with_tool(() => {
-    expect run_with_card(half_year, card, "--goal 50% --times 3") == CommandResult { stdout }
+    expect run_on(half_year, slots: slots, options: "--goal 50% --times 3")
+      == CommandResult { stdout }
   })
 }
 
@@ -794,8 +736,7 @@ test "a free slot is added to the cheapest mix, from a card with plenty to sell"
     reader2,1,0,1,0,1,0,1,0,1,0,1,0
     reader3,-,-,-,-,-,-,1,1,0,1,1,0
     """
-  card = """
-    slot,price,chance,available
+  slots = """
     Headline,100,90%,9999
     Footer,9,15%,9999
     Mention,0,1%,2
@@ -827,26 +768,26 @@ test "a free slot is added to the cheapest mix, from a card with plenty to sell"
 
     """
   with_tool(() => {
-    expect run_with_card(history, card, "--goal 50% --up-to 2")
+    expect run_on(history, slots: slots, options: "--goal 50% --up-to 2")
       == CommandResult { stdout: expected }
   })
 }
 
 test "a card with too many mixes is refused, until --most holds them down" with scenarios {
   rows = List.filled_by(7, at => "Slot {at + 1},{at + 1}0,{at + 1}0%,26")
-  card = "slot,price,chance,available\n{rows.join("\n")}"
+  slots = rows.join("\n")
   with_tool(() => {
-    expect run_with_card(half_year, card, "--goal 50%") == refusal(
+    expect run_on(half_year, slots: slots, options: "--goal 50%") == refusal(
       "card: the card allows more than 1,000,000 mixes, so use --most to allow fewer placements"
     )
-    expect run_with_card(half_year, card, "--goal 50% --most 3").exit_code == 0
+    expect run_on(half_year, slots: slots, options: "--goal 50% --most 3").exit_code == 0
   })
 }
 
 test "only with a card is a package named Best mix refused" with scenarios {
   with_tool(() => {
-    write_file("packages", "package,price,placements\nbest MIX,50,80%\n")
-    expect run_with_card(six_issues, rate_card, "packages --goal 50%") == refusal(
+    packages = "best MIX,50,80%\n"
+    expect run_on(six_issues, packages, four_slots, "--goal 50%") == refusal(
       "packages, line 2: package 'best MIX' needs another name, since the card's mix has that one"
     )
     expect run_command("history packages --goal 1").stdout.ends_with(": best MIX, for 50.00\n")
@@ -854,11 +795,6 @@ test "only with a card is a package named Best mix refused" with scenarios {
 }
 
 const three_issues = "reader,i1,i2,i3\na,1,1,0\nb,0,1,0\nc,-,1,1\n"
-
-fn run_with_names(packages: Str, slots: Str) -> CommandResult {
-  write_file("packages", "package,price,placements\n{packages}")
-  run_with_card(three_issues, "slot,price,chance,available\n{slots}", "packages --goal 1")
-}
 
 test "a name is printed without its direction marks, and with its no-break space" with scenarios {
   packages = "שלום \u{200f},40,80%\n\u{202a}Two\u{a0}weeks\u{202c},70,2x50%\n"
@@ -901,17 +837,17 @@ test "a name is printed without its direction marks, and with its no-break space
 
     """
   with_tool(() => {
-    expect run_with_names(packages, "\u{2067}Foot\u{200e}er\u{2069},25,30%,3\n")
+    expect run_on(three_issues, packages, "\u{2067}Foot\u{200e}er\u{2069},25,30%,3\n", "--goal 1")
       == CommandResult { stdout: expected }
   })
 }
 
 test "a no-break space doesn't let a package be named Best mix" with scenarios {
   with_tool(() => {
-    expect run_with_names("Single,40,80%\nBest\u{a0}mix\u{200e},70,2x50%\n", "Footer,25,30%,3\n")
-      == refusal(
-        "packages, line 3: package 'Best\u{a0}mix' needs another name, since the card's mix has that one"
-      )
+    packages = "Single,40,80%\nBest\u{a0}mix\u{200e},70,2x50%\n"
+    expect run_on(three_issues, packages, "Footer,25,30%,3\n", "--goal 1") == refusal(
+      "packages, line 3: package 'Best\u{a0}mix' needs another name, since the card's mix has that one"
+    )
   })
 }
 
@@ -944,16 +880,15 @@ fn marked(name: Spelling) -> Text {
     .join("")
 }
 
-// The second row may have nothing but its name.
-fn run_with_two(is_slot: Bool, first: Str, second: Str, is_filled: Bool = true) -> CommandResult {
-  if is_slot {
-    run_with_names(
-      "P,40,80%",
-      "{first},5,30%,1\n{second}{if is_filled { ",6,70%,1" } else { ",,," }}",
-    )
+// Runs with two packages, or two slots, that have these names. The second may have nothing else.
+fn with_names(is_slot: Bool, first: Str, second: Str, is_filled: Bool = true) -> CommandResult {
+  (packages, slots) = if is_slot {
+    ("P,40,80%", "{first},5,30%,1\n{second}{if is_filled { ",6,70%,1" } else { ",,," }}")
   } else {
-    run_with_names("{first},5,80%\n{second}{if is_filled { ",6,70%" } else { ",," }}", "S,25,30%,3")
+    ("{first},5,80%\n{second}{if is_filled { ",6,70%" } else { ",," }}", "S,25,30%,3")
   }
+
+  run_on(three_issues, packages, slots, "--goal 1")
 }
 
 test "any name acts as if it had no direction marks" (
@@ -963,8 +898,8 @@ test "any name acts as if it had no direction marks" (
   is_filled: Bool,
 ) with scenarios {
   with_tool(() => {
-    expect run_with_two(is_slot, marked(first), marked(second), is_filled)
-      == run_with_two(is_slot, plain(first), plain(second), is_filled)
+    expect with_names(is_slot, marked(first), marked(second), is_filled)
+      == with_names(is_slot, plain(first), plain(second), is_filled)
   })
 }
 
@@ -972,10 +907,10 @@ test "so it does for each mark, inside a name, around it, or with nothing else" 
   mark = each(direction_marks.char_list())
   is_slot = each(false, true)
   with_tool(() => {
-    expect run_with_two(is_slot, "{mark} a{mark}b {mark}", " {mark}", false)
-      == run_with_two(is_slot, "ab", "", false)
-    expect run_with_two(is_slot, "a", "{mark}").stderr.ends_with(" has no name\n")
-    expect run_with_two(is_slot, "ab", "A{mark}B").stderr.ends_with(" 'AB' is listed twice\n")
+    expect with_names(is_slot, "{mark} a{mark}b {mark}", " {mark}", false)
+      == with_names(is_slot, "ab", "", false)
+    expect with_names(is_slot, "a", "{mark}").stderr.ends_with(" has no name\n")
+    expect with_names(is_slot, "ab", "A{mark}B").stderr.ends_with(" 'AB' is listed twice\n")
   })
 }
 
@@ -988,7 +923,7 @@ test "names that differ only in their kind of space are listed twice" (
   unbroken = spaced.replace(" ", "\u{a0}")
   (first, second) = each((spaced, unbroken), (unbroken, spaced))
   with_tool(() => {
-    ran = run_with_two(is_slot, first, second)
+    ran = with_names(is_slot, first, second)
     expect ran.exit_code == 2 and ran.stdout == "" and ran.stderr.ends_with(" is listed twice\n")
   })
 }
@@ -996,7 +931,7 @@ test "names that differ only in their kind of space are listed twice" (
 test "the characters beside the marks still tell names apart" with scenarios {
   other = each("\u{61b}\u{61d}\u{200d}\u{2010}\u{202f}\u{2065}\u{206a}".char_list())
   with_tool(() => {
-    ran = run_with_two(each(false, true), each("ab", "a b"), "a{other}b")
+    ran = with_names(each(false, true), each("ab", "a b"), "a{other}b")
     expect ran.exit_code == 0 and ran.stdout.contains("\na{other}b ")
   })
 }
@@ -1009,7 +944,7 @@ test "options that are missing another, or out of range, are refused" with scena
     ("--card card --goal 1 --most 0", "--most"),
   )
   with_tool(() => {
-    write_file("card", rate_card)
+    write_file("card", "slot,price,chance,available\n{four_slots}")
     refused = run_command("history {arguments}")
     expect refused.exit_code == 2 and refused.stdout == "" and refused.stderr.contains(reason)
   })
@@ -1046,30 +981,28 @@ fn expect_given_twice(option: Str, ran: CommandResult) {
   expect ran.exit_code == 2 and ran.stdout == "" and ran.stderr.contains("{option} was given twice")
 }
 
-fn run_with_slots(rows: Str, arguments: Str) -> CommandResult {
-  run_with_card(six_issues, "slot,price,chance,available\n{rows}", arguments)
-}
-
 test "a bad card is refused, with the file and the line" with scenarios {
   with_tool(() => {
-    expect run_with_slots("A,1,5%,1\nB,1,5%,-1", "--goal 1")
+    expect run_on(six_issues, slots: "A,1,5%,1\nB,1,5%,-1", options: "--goal 1")
       == refusal("card, line 3: '-1' isn't a number left to sell, such as 4 or 0")
-    expect run_with_slots("A,1,5%,0", "--goal 1") == refusal("card: the card has nothing available")
+    expect run_on(six_issues, slots: "A,1,5%,0", options: "--goal 1")
+      == refusal("card: the card has nothing available")
   })
 }
 
 test "a price that's too large to hold is refused only if it's the best mix's" with scenarios {
   rows = "Dear,92233720368547758.07,50%,9223372036854775807"
   with_tool(() => {
-    expect run_with_slots(rows, "--goal 1").stdout.ends_with(", for 92,233,720,368,547,758.07\n")
-    expect run_with_slots(rows, "--goal 3")
+    expect run_on(six_issues, slots: rows, options: "--goal 1").stdout
+      .ends_with(", for 92,233,720,368,547,758.07\n")
+    expect run_on(six_issues, slots: rows, options: "--goal 3")
       == refusal("card: the best mix costs more than a package can")
   })
 }
 
 test "a slot's costs have commas, and its name can't send escapes to the terminal" with scenarios {
   with_tool(() => {
-    expect run_with_slots("A\u{1b}[2J,1200,50%,2", "--goal 3").stdout
+    expect run_on(six_issues, slots: "A\u{1b}[2J,1200,50%,2", options: "--goal 3").stdout
       .contains("\nA\u{fffd}[2J           2  1,200.00  2,400.00\n")
   })
 }
@@ -1077,20 +1010,14 @@ test "a slot's costs have commas, and its name can't send escapes to the termina
 test "a damaged card is refused or searched, with no panic" (position: u16, new_byte: u8?)
     with scenarios {
   with_tool(() => {
-    ran = run_with_card(six_issues, damaged(rate_card, position, new_byte), "--goal 55%")
+    write_file("card", damaged("slot,price,chance,available\n{four_slots}", position, new_byte))
+    ran = run_on(six_issues, options: "--card card --goal 55%")
     if ran.exit_code == 2 {
       expect ran.stdout == "" and ran.stderr.starts_with("reach: card")
     } else {
       expect ran.exit_code == u8(ran.stdout.contains("Best mix: the closest")) and ran.stderr == ""
     }
   })
-}
-
-// The rest are runs with --up-to.
-fn run_on(history: Str, packages: Str, options: Str) -> CommandResult {
-  write_file("history", history)
-  write_file("packages", "package,price,placements\n{packages}")
-  run_command("history packages {options}")
 }
 
 test "--up-to ends a table at that row, under a line that gives all the placements" with scenarios {
@@ -1110,7 +1037,7 @@ test "--up-to ends a table at that row, under a line that gives all the placemen
 
     """
   with_tool(() => {
-    expect run_on(history, packages, "--up-to 2") == CommandResult { stdout }
+    expect run_on(history, packages, options: "--up-to 2") == CommandResult { stdout }
   })
 }
 
@@ -1163,7 +1090,7 @@ test "a package with no more placements than --up-to keeps its whole table" with
 
     """
   with_tool(() => {
-    expect run_on(history, packages, "--goal 50% --up-to 3") == CommandResult { stdout }
+    expect run_on(history, packages, options: "--goal 50% --up-to 3") == CommandResult { stdout }
   })
 }
 
@@ -1184,13 +1111,13 @@ test "--up-to shortens a table of fractions" with scenarios {
 
     """
   with_tool(() => {
-    expect run_on(history, packages, "--up-to 2 --exact") == CommandResult { stdout }
+    expect run_on(history, packages, options: "--up-to 2 --exact") == CommandResult { stdout }
   })
 }
 
 test "--up-to shortens the best mix's table, and leaves its note and its caution" with scenarios {
   history = "reader,i1,i2,i3,i4\na,1,0,1,0\nb,0,0,1,0\nc,-,-,1,0\nd,-,-,0,1"
-  card = "slot,price,chance,available\nHeadline,50,100%,2\nFooter,14,50%,4\n"
+  slots = "Headline,50,100%,2\nFooter,14,50%,4\n"
   stdout = """
     Audience: 4 readers, from a history of 4 issues
 
@@ -1219,7 +1146,8 @@ test "--up-to shortens the best mix's table, and leaves its note and its caution
 
     """
   with_tool(() => {
-    expect run_with_card(history, card, "--goal 1 --times 2 --up-to 2") == CommandResult { stdout }
+    expect run_on(history, slots: slots, options: "--goal 1 --times 2 --up-to 2")
+      == CommandResult { stdout }
   })
 }
 
@@ -1246,7 +1174,7 @@ test "--times may be higher than --up-to" with scenarios {
 
     """
   with_tool(() => {
-    expect run_on(history, packages, "--goal 1 --times 3 --up-to 2")
+    expect run_on(history, packages, options: "--goal 1 --times 3 --up-to 2")
       == CommandResult { exit_code: 1, stdout }
   })
 }
@@ -1268,7 +1196,7 @@ test "a table gains no rows from --up-to" with scenarios {
 
     """
   with_tool(() => {
-    expect run_on(history, packages, "--up-to 1000") == CommandResult { stdout }
+    expect run_on(history, packages, options: "--up-to 1000") == CommandResult { stdout }
   })
 }
 
@@ -1310,7 +1238,7 @@ test "so does a table of fractions" with scenarios {
     Readers who see it more than 2 times: 5/16 (5/16)
     """
   with_tool(() => {
-    expect run_on("reader,a,b,c,d\nr,1,1,1,1", "P,1,4x50%", "--up-to 2 --exact").stdout
+    expect run_on("reader,a,b,c,d\nr,1,1,1,1", "P,1,4x50%", options: "--up-to 2 --exact").stdout
       .contains("\n{table_text}\n\n")
   })
 }
@@ -1325,7 +1253,7 @@ test "a small remainder gets a line only if it shows, as readers or as odds" wit
   )
   history = "reader,a,b\n" + List.filled_by(audience, id => "{id},1,1").join("\n")
   with_tool(() => {
-    ran = run_on(history, "P,1,2x{chance}", "--up-to 1{options}")
+    ran = run_on(history, "P,1,2x{chance}", options: "--up-to 1{options}")
     found = ran.stdout.lines()
       .filter_map(line => line.strip_prefix("Readers who see it more than once: "))
     expect ran.exit_code == 0 and found.join("\n") == remainder
@@ -1342,12 +1270,12 @@ fn conclusions(ran: CommandResult) -> (Int, Text) {
 // table.
 test "--up-to holds every table, and changes nothing after them" with scenarios {
   goal = each("50%", "3 --times 2", "1 --times 4", "7 --times 3", "7 --most 3")
-  options = "packages --goal {goal}{each("", " --exact")}"
+  options = "--goal {goal}{each("", " --exact")}"
   with_tool(() => {
-    write_file("packages", "package,price,placements\nSingle,40,80%\nTerm,300,6x50%\n")
-    whole = run_with_card(six_issues, rate_card, options)
+    packages = "Single,40,80%\nTerm,300,6x50%\n"
+    whole = run_on(six_issues, packages, four_slots, options)
     for last in 1..=6 {
-      short = run_with_card(six_issues, rate_card, "{options} --up-to {last}")
+      short = run_on(six_issues, packages, four_slots, "{options} --up-to {last}")
       expect conclusions(short) == conclusions(whole)
       expect frequency_rows(short) == frequency_rows(whole).filter(row => row.0 <= last)
     }
@@ -1374,7 +1302,7 @@ fn daily_history(issues: Size, readers: [(Int, Int)]) -> Text {
 
 test "ten years of issues, and a slot that never sells out" with scenarios {
   history = daily_history(3650, [(3650, 1825), (2738, 1369), (1825, 913), (913, 457)])
-  card = "slot,price,chance,available\nFooter,14,25%,9999\n"
+  slots = "Footer,14,25%,9999\n"
   expected = """
     Audience: 4 readers, from a history of 3,650 issues
 
@@ -1403,7 +1331,8 @@ test "ten years of issues, and a slot that never sells out" with scenarios {
 
     """
   with_tool(() => {
-    expect run_with_card(history, card, "--goal 50%") == CommandResult { stdout: expected }
+    expect run_on(history, slots: slots, options: "--goal 50%")
+      == CommandResult { stdout: expected }
   })
 }
 
@@ -1434,7 +1363,7 @@ test "a year's package on three years of issues, with a caution" with scenarios 
 
     """
   with_tool(() => {
-    expect run_on(history, "Year,4000,365x25%", "--goal 1 --times 3 --up-to 3")
+    expect run_on(history, "Year,4000,365x25%", options: "--goal 1 --times 3 --up-to 3")
       == CommandResult { stdout: expected }
   })
 }
