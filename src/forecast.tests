@@ -80,7 +80,7 @@ test "the forecast is what playing out every case gives" (records: List<Record>,
   expect texts(exposures_of(records, package)) == model(records, package)
 }
 
-test "so it is for every possible reader of four issues" {
+test "the forecast is what playing out gives, for every possible reader of four issues" {
   record = [each(Mark.all), each(Mark.all), each(Mark.all), each(Mark.all)]
   package: Package = [:high, :low, :sure, :half]
   for size in 0..=issues {
@@ -171,7 +171,7 @@ fn mixed_chances() -> List<Percent> {
   List.filled_by(24, index => pattern[index % pattern.size])
 }
 
-test "so it is for a long package" {
+test "a long package's forecast is what the formula gives" {
   expect texts(long_exposures(mixed_readers(), mixed_chances()))
     == by_formula(mixed_readers(), mixed_chances())
 }
@@ -205,7 +205,7 @@ test "in a long history too, one more placement lowers no figure" (
   expect each_placement_helps(readers, chances)
 }
 
-test "nor does the placement that first makes a reader's issues be reused" {
+test "the placement that first makes a reader's issues be reused lowers no figure" {
   sent = each(5..=9)
   reader = Reader { sent, opened: each(0..=sent) }
   expect each_placement_helps([reader], mixed_chances()[..sent + 1])

@@ -406,7 +406,7 @@ test "the whole output is what the formula gives" (
   })
 }
 
-test "so it is with --up-to" (
+test "the whole output with --up-to is what the formula gives" (
   others: Readers,
   deals: Deals,
   share: Share,
@@ -421,7 +421,7 @@ test "so it is with --up-to" (
 }
 
 // Few of those runs have a caution, since it takes a short record and a goal in a narrow range.
-test "so it is for a young list, whose goals may need a caution" with scenarios {
+test "a young list's whole output, with any caution, is what the formula gives" with scenarios {
   readers = [(1, 1), (2, 1), (2, 2), (3, 2), (4, 3), (52, 1), (52, 52), (0, 0)].map(
     ((sent, opened)) => Reader { sent, opened }
   )
@@ -903,7 +903,8 @@ test "any name acts as if it had no direction marks" (
   })
 }
 
-test "so it does for each mark, inside a name, around it, or with nothing else" with scenarios {
+test "each direction mark is dropped inside a name, around it, or with nothing else"
+    with scenarios {
   mark = each(direction_marks.char_list())
   is_slot = each(false, true)
   with_tool(() => {
@@ -1229,7 +1230,7 @@ test "a table that leaves readers out still adds up, by a line before the note" 
   })
 }
 
-test "so does a table of fractions" with scenarios {
+test "a table of fractions that leaves readers out still adds up" with scenarios {
   table_text = """
     Times seen  Readers  Odds  At least this often   Odds
              0     1/16  1/16                    1      1

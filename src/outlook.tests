@@ -25,7 +25,7 @@ test "an outlook has the same readers as a forecast" (
   expect_forecasts(readers, chances, times)
 }
 
-test "so it has for a long package, with issues that are reused" {
+test "an outlook has a forecast's readers for a long package, with issues that are reused" {
   readers = [(52, 17), (7, 3), (23, 22), (1, 1), (7, 0), (0, 0)].map(((sent, opened)) => Reader {
     sent,
     opened,

@@ -133,7 +133,11 @@ test "the best mix is the one that forecasting every mix gives" (
 // These are long enough for the search to go through three lengths, and to rule some mixes out.
 type Plenty = Int where 0 <= it <= 20
 
-test "so it is for long mixes" (first: (Pick, Pick, Plenty), second: (Pick, Pick), share: Share) {
+test "the best of long mixes is the one that forecasting every mix gives" (
+  first: (Pick, Pick, Plenty),
+  second: (Pick, Pick),
+  share: Share,
+) {
   history = history_of([Reader { sent: 20, opened: 5 }, Reader { sent: 7, opened: 3 }], 20)
   rows: List<Row> = [
     (prices[first.0], chances[first.1], first.2),
@@ -143,7 +147,7 @@ test "so it is for long mixes" (first: (Pick, Pick, Plenty), second: (Pick, Pick
   expect best_counts(history, card_of(rows, 20), goal) == model(history, card_of(rows, 20), goal)
 }
 
-test "so it is for each goal, from a card of uneven slots" {
+test "each goal's best mix of uneven slots is the one that forecasting every mix gives" {
   card = card_of([(14, 25, 9), (50, 80, 2), (1, 100, 0), (32.5, 55.5555555555555555, 3)], 6)
   goal = Goal { target: :readers(each(0..=7)), times: each(1, 2, 4, 7) }
   expect best_counts(young_list(), card, goal) == model(young_list(), card, goal)
