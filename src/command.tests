@@ -72,3 +72,8 @@ pub fn run_on(
 pub fn refusal(message: Str) -> CommandResult {
   CommandResult { exit_code: 2, stderr: "reach: {message}\n" }
 }
+
+// Leaves out the commas and the spacing, which the examples of whole reports check.
+pub fn without_layout(text: Str) -> Text {
+  text.replace(",", "").split('\n').map(line => line.words().list().join(" ")).join("\n")
+}
