@@ -41,6 +41,26 @@ pub const full_report = """
 
   """
 
+// A history and a card's rows, for runs that search for a mix.
+pub const six_issues = """
+  reader,w1,w2,w3,w4,w5,w6
+  r1,1,1,1,1,1,1
+  r2,1,1,0,1,1,1
+  r3,1,0,1,0,1,0
+  r4,0,0,1,0,0,0
+  r5,0,0,0,0,0,0
+  r6,-,-,1,0,1,1
+  r7,-,-,-,-,1,0
+  r8,-,-,-,-,-,1
+  """
+
+pub const four_slots = """
+  Headline,50,80%,2
+  Middle,32.50,55%,3
+  Footer,14,25%,10
+  Takeover,1,100%,0
+  """
+
 // The machine starts with those two files, named history and packages.
 pub fn with_tool(scene: fn()) {
   files = [("history", history_csv), ("packages", packages_csv)]
