@@ -61,6 +61,22 @@ pub const four_slots = """
   Takeover,1,100%,0
   """
 
+pub const half_year = """
+  reader,w1,w2,w3,w4,w5,w6,w7,w8,w9,w10,w11,w12,w13,w14,w15,w16,w17,w18,w19,w20,w21,w22,w23,w24,w25,w26
+  r1,0,0,0,0,1,0,1,1,1,1,0,0,0,0,1,1,0,0,0,0,1,0,0,0,1,0
+  r2,0,0,0,0,0,0,0,0,0,0,0,0,0,0,0,0,0,0,0,0,0,0,0,0,0,0
+  r3,-,0,0,0,0,0,0,0,1,0,0,0,0,0,1,0,0,0,0,0,0,0,0,0,0,1
+  r4,0,1,1,1,1,1,1,1,1,0,1,1,1,1,1,1,1,0,1,1,1,1,1,1,1,1
+  r5,1,0,1,1,1,0,1,1,1,0,1,0,1,1,1,1,0,1,0,1,1,1,0,1,1,1
+  r6,0,1,1,1,1,1,0,1,0,0,1,1,1,1,1,0,1,1,1,1,1,0,1,1,1,0
+  r7,0,0,1,0,0,0,0,0,1,1,0,0,0,0,1,0,0,0,0,0,0,0,0,1,0,0
+  r8,-,-,-,1,0,1,1,1,1,0,0,0,1,1,0,1,0,1,1,1,0,1,0,0,0,0
+  r9,0,0,0,0,0,1,0,0,0,0,0,0,0,0,0,1,0,0,0,1,0,0,0,0,1,0
+  r10,-,-,-,-,-,-,-,-,-,-,-,-,-,-,-,1,0,1,0,1,1,1,1,1,1,1
+  r11,-,-,-,-,-,-,-,1,1,0,0,1,1,0,1,1,1,1,1,1,1,1,0,1,1,1
+  r12,1,0,0,1,1,1,1,0,1,1,1,1,0,1,1,1,1,1,1,1,1,0,1,0,1,1
+  """
+
 // The machine starts with those two files, named history and packages.
 pub fn with_tool(scene: fn()) {
   files = [("history", history_csv), ("packages", packages_csv)]
