@@ -1,3 +1,5 @@
+import server/scenarios { run_command, write_file }
+import ./command { refusal, run_on, six_issues, with_tool }
 import ./history { Habit }
 
 fn history_mistake(text: Str) -> Text {
@@ -173,4 +175,42 @@ test "what's available is a whole number" {
 
 test "a card with nothing available is refused" {
   expect card_mistake(each("", "A,1,5%,0\nB,2,6%,0")) == "0: the card has nothing available"
+}
+
+test "bad input is refused, with the file and the line" with scenarios {
+  with_tool(() => {
+    write_file("empty", "")
+    write_file("long", "package,price,placements\nYear,1,52x5%\n")
+    expect run_command("x packages") == refusal("x: no such file or folder")
+    expect run_command("history empty") == refusal("empty: the file is empty")
+    expect run_command("history long") == refusal(
+      "long, line 2: each placement needs its own issue, and the history has only 3 issues"
+    )
+    expect run_command("history").exit_code == 2
+  })
+}
+
+test "a second header isn't counted as a reader" with scenarios {
+  with_tool(() => {
+    write_file("joined", "reader,0,1\nx,1,1\nreader,0,1\n")
+    write_file("packages", "package,price,placements\nSingle,40,80%\n")
+    expect run_command("joined packages") == refusal("joined, line 3: the header is repeated")
+  })
+}
+
+test "a package for 1.500 isn't taken to be cheaper than one for 900" with scenarios {
+  with_tool(() => {
+    write_file("euros", "package,price,placements\nSingle,900,50%\nPair,1.500,2x50%\n")
+    expect run_command("history euros --goal 1")
+      == refusal("euros, line 3: '1.500' isn't a price such as 1200 or 99.50")
+  })
+}
+
+test "a bad card is refused, with the file and the line" with scenarios {
+  with_tool(() => {
+    expect run_on(six_issues, slots: "A,1,5%,1\nB,1,5%,-1", options: "--goal 1")
+      == refusal("card, line 3: '-1' isn't a number left to sell, such as 4 or 0")
+    expect run_on(six_issues, slots: "A,1,5%,0", options: "--goal 1")
+      == refusal("card: the card has nothing available")
+  })
 }
