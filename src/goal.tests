@@ -1,5 +1,5 @@
 import server/scenarios { CommandResult, run_command }
-import ./command { full_report, with_tool }
+import ./command { full_report, run_on, with_tool }
 import ./history { History }
 import ./packages { Package, Price, forecast_offers }
 
@@ -49,6 +49,64 @@ test "it names the cheapest package that meets the goal" with scenarios {
     expect run_command("history packages --goal 62.5%")
       == CommandResult { stdout: "{full_report}\n{section}\n" }
     expect run_command("history packages --goal 1").stdout.ends_with(": Single, for 100.00\n")
+  })
+}
+
+test "of two packages that tie, the first is named, and not a cheaper miss" with scenarios {
+  history = "reader,i1,i2,i3,i4\na,1,1,0,1\nb,0,1,0,0\nc,1,-,-,1\nd,-,-,-,1\ne,0,0,0,0\n"
+  packages = "Hidden,5,0%\nThanks,0,10%\nSingle,40,80%\nPair,40,2x60%\nTwin,40,60% 60%\n"
+  stdout = """
+    Audience: 5 readers, from a history of 4 issues
+
+    Hidden: 1 placement for 5.00
+    Times seen  Readers     Odds  At least this often     Odds
+             0     5.00  100.00%                 5.00  100.00%
+             1     0.00    0.00%                 0.00    0.00%
+
+    Thanks: 1 placement for 0.00
+    Times seen  Readers    Odds  At least this often     Odds
+             0     4.70  94.00%                 5.00  100.00%
+             1     0.30   6.00%                 0.30    6.00%
+
+    Single: 1 placement for 40.00
+    Times seen  Readers    Odds  At least this often     Odds
+             0     2.60  52.00%                 5.00  100.00%
+             1     2.40  48.00%                 2.40   48.00%
+
+    Pair: 2 placements for 40.00
+    Times seen  Readers    Odds  At least this often     Odds
+             0     2.30  46.00%                 5.00  100.00%
+             1     1.80  36.00%                 2.70   54.00%
+             2     0.90  18.00%                 0.90   18.00%
+    Issues were reused for 1 reader sent fewer than 2.
+
+    Twin: 2 placements for 40.00
+    Times seen  Readers    Odds  At least this often     Odds
+             0     2.30  46.00%                 5.00  100.00%
+             1     1.80  36.00%                 2.70   54.00%
+             2     0.90  18.00%                 0.90   18.00%
+    Issues were reused for 1 reader sent fewer than 2.
+
+    Package  Price  Sightings  Readers reached  Per 1,000 reached
+    Hidden    5.00       0.00             0.00                  -
+    Thanks    0.00       0.30             0.30               0.00
+    Single   40.00       2.40             2.40          16,666.67
+    Pair     40.00       3.60             2.70          14,814.81
+    Twin     40.00       3.60             2.70          14,814.81
+
+    Goal: seen at least once by 2 readers, on average
+    Package  Price  Readers  Meets the goal
+    Hidden    5.00     0.00  no
+    Thanks    0.00     0.30  no
+    Single   40.00     2.40  yes
+    Pair     40.00     2.70  yes
+    Twin     40.00     2.70  yes
+
+    Cheapest package that meets the goal: Pair, for 40.00
+
+    """
+  with_tool(() => {
+    expect run_on(history, packages, options: "--goal 2") == CommandResult { stdout }
   })
 }
 

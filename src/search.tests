@@ -412,3 +412,36 @@ test "a free slot is added to the cheapest mix, from a card with plenty to sell"
       == CommandResult { stdout: expected }
   })
 }
+
+test "22 cheap placements are offered, though one dear one meets the goal" with scenarios {
+  days = List.filled_by(30, day => "d{day + 1}")
+  history = "reader,{days.join(",")}\na{",1".repeat(30)}\n"
+  slots = "Headline,23,90%,9\nLink,1,10%,99\n"
+  stdout = """
+    Audience: 1 reader, from a history of 30 issues
+
+    Best mix: 22 placements for 22.00
+    Times seen  Readers    Odds  At least this often     Odds
+             0     0.10   9.85%                 1.00  100.00%
+             1     0.24  24.07%                 0.90   90.15%
+    Readers who see it more than once: 0.66 (66.08%)
+
+    Package   Price  Sightings  Readers reached  Per 1,000 reached
+    Best mix  22.00       2.20             0.90          24,403.15
+
+    Best mix: the cheapest that meets the goal
+    Slot  Placements  Each   Cost
+    Link          22  1.00  22.00
+
+    Goal: seen at least once by 90% of the audience, on average
+    Package   Price  Readers  Meets the goal
+    Best mix  22.00     0.90  yes
+
+    Cheapest package that meets the goal: Best mix, for 22.00
+
+    """
+  with_tool(() => {
+    expect run_on(history, slots: slots, options: "--goal 90% --up-to 1")
+      == CommandResult { stdout }
+  })
+}

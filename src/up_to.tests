@@ -223,6 +223,75 @@ test "a small remainder gets a line only if it shows, as readers or as odds" wit
   })
 }
 
+const one_reader = "reader,i1,i2\na,1,1\n"
+const faint_to_plain = "Faint,1,2x0.5%\nSlight,2,2x1%\nPlain,30,2x50%\n"
+
+test "each package's remainder gets a line, unless it rounds down to nothing" with scenarios {
+  stdout = """
+    Audience: 1 reader, from a history of 2 issues
+
+    Faint: 2 placements for 1.00
+    Times seen  Readers    Odds  At least this often     Odds
+             0     1.00  99.01%                 1.00  100.00%
+             1     0.00   0.99%                 0.00    0.99%
+
+    Slight: 2 placements for 2.00
+    Times seen  Readers    Odds  At least this often     Odds
+             0     0.99  98.01%                 1.00  100.00%
+             1     0.01   1.98%                 0.01    1.99%
+    Readers who see it more than once: 0.00 (0.01%)
+
+    Plain: 2 placements for 30.00
+    Times seen  Readers    Odds  At least this often     Odds
+             0     0.25  25.00%                 1.00  100.00%
+             1     0.50  50.00%                 0.75   75.00%
+    Readers who see it more than once: 0.25 (25.00%)
+
+    Package  Price  Sightings  Readers reached  Per 1,000 reached
+    Faint     1.00       0.01             0.00         100,250.63
+    Slight    2.00       0.02             0.01         100,502.51
+    Plain    30.00       1.00             0.75          40,000.00
+
+    """
+  with_tool(() => {
+    expect run_on(one_reader, faint_to_plain, options: "--up-to 1") == CommandResult { stdout }
+  })
+}
+
+test "under --exact, even the faintest package's remainder gets a line" with scenarios {
+  stdout = """
+    Audience: 1 reader, from a history of 2 issues
+
+    Faint: 2 placements for 1.00
+    Times seen      Readers         Odds  At least this often       Odds
+             0  39601/40000  39601/40000                    1          1
+             1    199/20000    199/20000            399/40000  399/40000
+    Readers who see it more than once: 1/40000 (1/40000)
+
+    Slight: 2 placements for 2.00
+    Times seen     Readers        Odds  At least this often       Odds
+             0  9801/10000  9801/10000                    1          1
+             1     99/5000     99/5000            199/10000  199/10000
+    Readers who see it more than once: 1/10000 (1/10000)
+
+    Plain: 2 placements for 30.00
+    Times seen  Readers  Odds  At least this often  Odds
+             0      1/4   1/4                    1     1
+             1      1/2   1/2                  3/4   3/4
+    Readers who see it more than once: 1/4 (1/4)
+
+    Package  Price  Sightings  Readers reached  Per 1,000 reached
+    Faint     1.00       0.01             0.00         100,250.63
+    Slight    2.00       0.02             0.01         100,502.51
+    Plain    30.00       1.00             0.75          40,000.00
+
+    """
+  with_tool(() => {
+    expect run_on(one_reader, faint_to_plain, options: "--up-to 1 --exact")
+      == CommandResult { stdout }
+  })
+}
+
 // Returns the exit code, and all that's printed from the comparison on.
 fn conclusions(ran: CommandResult) -> (Int, Text) {
   (_, some(rest)) = ran.stdout.cut_text("\n\nPackage ") else panic("there's no comparison")
