@@ -1,23 +1,18 @@
 import server/scenarios { CommandResult }
 import ./command { run_on, with_tool }
-import ./formula { Reader }
+import ./formula
 import ./packages { Package, forecast_offers }
 import ./percent { Percent }
+import ./readers { Reader, history_of }
 
 const issues = 6
-
-fn history_of(readers: [Reader]) -> History {
-  var history = History(issues)
-  for id, reader in readers { _ = history.add_reader("{id}", reader.marks(issues)) }
-  history
-}
 
 fn offer_for(history: History, chances: [Percent]) -> Offer {
   forecast_offers(history, [Package { name: "any", price: 1, chances }])[0]
 }
 
 fn backed_text(readers: [Reader], chances: [Percent], times: Times) -> Text {
-  history = history_of(readers)
+  history = history_of(readers, issues)
   backed_readers(history, offer_for(history, chances), times).text()
 }
 

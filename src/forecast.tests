@@ -1,6 +1,7 @@
-import ./formula { Reader, Readers, weeks }
+import ./formula
 import ./fraction { Fraction }
 import ./history { Mark }
+import ./readers { Reader, Readers, history_of, history_of_marks, readers_of, weeks }
 
 const issues = 4
 
@@ -16,14 +17,9 @@ table Chance | quarters: Int | percent: Percent {
 
 type Package = List<Chance> where it.size <= issues
 
-fn history_of(records: [Record]) -> History {
-  var history = History(issues)
-  for index, record in records { _ = history.add_reader("{index}", record) }
-  history
-}
-
 fn exposures_of(records: [Record], chances: [Chance]) -> Spread {
-  Forecaster(history_of(records), issues).exposures(chances.map(chance => chance.percent))
+  history = history_of_marks(records.map(record => copy record[..]), issues)
+  Forecaster(history, issues).exposures(chances.map(chance => chance.percent))
 }
 
 fn texts(spread: Spread) -> List<Text> {
@@ -130,8 +126,7 @@ test "sightings average the open rate times the chances, in numbers too large fo
     :not_sent
   })
 
-  var history = History(90)
-  _ = history.add_reader("a", marks)
+  history = history_of_marks([marks], 90)
   chance: Percent = 37.1
   spread = Forecaster(history, 40).exposures(List.filled(40, chance))
   expect spread.sightings().text() == Fraction(opened * 40 * 371, sent * 1000).text()
@@ -140,15 +135,8 @@ test "sightings average the open rate times the chances, in numbers too large fo
 // Longer histories have too many draws to play out, so they're compared with the textbook formula.
 type Chances = List<Percent> where it.size <= 10
 
-fn long_history(readers: [Reader], issue_count: Size) -> History {
-  var history = History(issue_count)
-  for index, reader in readers { _ = history.add_reader("{index}", reader.marks(issue_count)) }
-
-  history
-}
-
 fn long_exposures(readers: [Reader], chances: [Percent]) -> Spread {
-  Forecaster(long_history(readers, weeks), chances.size).exposures(chances)
+  Forecaster(history_of(readers, weeks), chances.size).exposures(chances)
 }
 
 fn by_formula(readers: [Reader], chances: [Percent]) -> List<Text> {
@@ -161,9 +149,18 @@ test "up to a year's forecast is what the formula gives" (readers: Readers, chan
 
 // Some were sent as many issues as each other, and some have theirs reused once or many times.
 fn mixed_readers() -> List<Reader> {
-  [(52, 17), (7, 3), (52, 40), (23, 22), (52, 17), (24, 1), (1, 1), (7, 0), (0, 0), (12, 5)].map(
-    ((sent, opened)) => Reader { sent, opened }
-  )
+  readers_of([
+    (52, 17),
+    (7, 3),
+    (52, 40),
+    (23, 22),
+    (52, 17),
+    (24, 1),
+    (1, 1),
+    (7, 0),
+    (0, 0),
+    (12, 5),
+  ])
 }
 
 fn mixed_chances() -> List<Percent> {
@@ -181,12 +178,12 @@ test "issues from before everyone subscribed change nothing" (
   chances: Chances,
   earlier: u8,
 ) {
-  longer = Forecaster(long_history(readers, weeks + earlier), chances.size + 2)
+  longer = Forecaster(history_of(readers, weeks + earlier), chances.size + 2)
   expect texts(longer.exposures(chances)) == texts(long_exposures(readers, chances))
 }
 
 fn each_placement_helps(readers: [Reader], chances: [Percent]) -> Bool {
-  forecaster = Forecaster(long_history(readers, weeks), chances.size)
+  forecaster = Forecaster(history_of(readers, weeks), chances.size)
   whole = forecaster.exposures(chances)
   for index in 0..chances.size {
     without = forecaster.exposures(chances[..index] + chances[index + 1..])

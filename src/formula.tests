@@ -1,21 +1,8 @@
 // The forecast by the textbook formula, for tests to compare with.
 import big { Integer }
 import ./fraction { Fraction }
-import ./history { Mark }
 import ./percent { Percent, certain }
-
-pub const weeks = 52
-
-pub type Weeks = Int where 0 <= it <= weeks
-pub data Reader { sent: Weeks, opened: Weeks } where opened <= sent
-pub type Readers = List<Reader> where it.size <= 4
-
-// The reader's record is the latest issues, and has `-` before those.
-pub fn Reader.marks(self, issues: Size) -> List<Mark> {
-  List.filled(issues - @sent, Mark.not_sent)
-    + List.filled(@opened, Mark.opened)
-    + List.filled(@sent - @opened, Mark.ignored)
-}
+import ./readers { Reader }
 
 fn choose(items: Int, chosen: Int) -> Int {
   if not (0 <= chosen <= items) { return 0 }

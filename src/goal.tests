@@ -1,12 +1,11 @@
 import server/scenarios { CommandResult, run_command }
 import ./command { full_report, run_on, with_tool }
-import ./history { History }
 import ./packages { Package, Price, forecast_offers }
+import ./readers { Reader, history_of }
 
 // Ten readers who open every issue are offered packages with these prices and chances.
 fn choice(target: Target, times: Times, rows: [(Price, List<Percent>)]) -> Size? {
-  var history = History(2)
-  for id in 0..10 { _ = history.add_reader("{id}", [:opened, :opened]) }
+  history = history_of(List.filled(10, Reader { sent: 2, opened: 2 }), 2)
   packages = rows.map(row => Package { name: "any", price: row.0, chances: row.1 })
   Goal { target, times }.find_cheapest(forecast_offers(history, packages))
 }

@@ -2,22 +2,16 @@ import server/scenarios { CommandResult }
 import ./card { Slot }
 import ./command { four_slots, half_year, run_on, six_issues, with_tool }
 import ./counts { all_counts }
-import ./formula { Reader }
 import ./goal { Target, Times }
 import ./packages { Package, Price, forecast_offers }
 import ./percent { Percent }
+import ./readers { Reader, history_of, readers_of }
 
 type Row = (Price, Percent, Int)
 
 fn card_of(rows: [Row], issues: Size) -> Card {
   slots = rows.map(((price, chance, available)) => Slot { name: "any", price, chance, available })
   Card(slots, issues, none)
-}
-
-fn history_of(readers: [Reader], issues: Size) -> History {
-  var history = History(issues)
-  for id, reader in readers { _ = history.add_reader("{id}", reader.marks(issues)) }
-  history
 }
 
 // Returns how many of each slot the best mix takes.
@@ -118,8 +112,7 @@ const prices: List<Price> = [0, 1, 2, 3.5]
 const chances: List<Percent> = [0, 50, 75, 100]
 
 fn young_list() -> History {
-  readers = [(6, 6), (6, 2), (5, 4), (3, 1), (2, 1), (1, 1), (4, 0)]
-  history_of(readers.map(((sent, opened)) => Reader { sent, opened }), 6)
+  history_of(readers_of([(6, 6), (6, 2), (5, 4), (3, 1), (2, 1), (1, 1), (4, 0)]), 6)
 }
 
 test "the best mix is the one that forecasting every mix gives" (

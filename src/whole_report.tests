@@ -3,9 +3,10 @@
 import big { Integer }
 import server/scenarios { CommandResult }
 import ./command { run_on, with_tool, without_layout }
-import ./formula { Reader, Readers, plus, weeks }
+import ./formula { plus }
 import ./fraction { Fraction }
 import ./percent { Percent }
+import ./readers { Reader, Readers, readers_of, weeks }
 
 type Cents = Int where 150 <= it <= 152  // So few prices make ties common.
 type Placements = List<Percent> where 1 <= it.size <= 5
@@ -194,9 +195,7 @@ test "the whole output with --up-to is what the formula gives" (
 
 // Few generated runs have a caution, since it takes a short record and a goal in a narrow range.
 test "a young list's whole output, with any caution, is what the formula gives" with scenarios {
-  readers = [(1, 1), (2, 1), (2, 2), (3, 2), (4, 3), (52, 1), (52, 52), (0, 0)].map(
-    ((sent, opened)) => Reader { sent, opened }
-  )
+  readers = readers_of([(1, 1), (2, 1), (2, 2), (3, 2), (4, 3), (52, 1), (52, 52), (0, 0)])
   deals = [
     Deal { cents: 151, chances: [100, 90, 100, 100, 75] },
     Deal { cents: 150, chances: [80, 37.5, 100] },
