@@ -1,6 +1,7 @@
 #!/bin/sh
 # Runs the built program, $PROGRAM, on ten years of daily issues. Each run takes a few seconds.
 set -eu
+. "$(dirname "$0")/helpers.sh"
 
 # 20,000 readers joined evenly over the 3,650 issues, and have 101 different open rates.
 awk -v issues=3650 'BEGIN {
@@ -23,10 +24,6 @@ forecast() {
   shift
   timeout 45 "$PROGRAM" history.csv packages.csv "$@" > out ||
     { echo "$(cat packages.csv) $*: no answer in 45 seconds"; exit 1; }
-}
-
-expect_line() {
-  grep -qE -- "$1" out || { echo "expected '$1' in: $(tail out)"; exit 1; }
 }
 
 forecast 'Year,4000,365x25%' --up-to 3 --goal 50% --times 3

@@ -1,26 +1,12 @@
 #!/bin/sh
 # Runs the built program, $PROGRAM, on a year of a large weekly newsletter.
 set -eu
+. "$(dirname "$0")/helpers.sh"
 
-# There are 150 readers for every pair of how many issues were sent, from 1 to 52, and how many of
-# those were opened. That's 214,500 readers, whose open rates average exactly one half.
-awk 'BEGIN {
-  printf "reader"
-  for (issue = 1; issue <= 52; issue++) printf ",week %d", issue
-  print ""
-  for (sent = 1; sent <= 52; sent++) for (opened = 0; opened <= sent; opened++) {
-    marks = ""
-    for (age = 52; age >= 1; age--) marks = marks "," (age > sent ? "-" : age > opened ? "0" : "1")
-    for (copy = 0; copy < 150; copy++) print "r" (++id) marks
-  }
-}' > history.csv
+write_weekly_history 150  # 214,500 readers
 printf 'package,price,placements\nOne,100,40%%\nYear,4000,52x37.5%%\n' > packages.csv
 
 "$PROGRAM" history.csv packages.csv --goal 21% > out
-
-expect_line() {
-  grep -qE -- "$1" out || { echo "expected '$1' in: $(cat out)"; exit 1; }
-}
 
 # Sightings are the audience, times one half, times the sum of the chances. They'd be fewer if the
 # issues from before a reader subscribed counted as ignored.

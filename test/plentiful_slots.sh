@@ -1,6 +1,7 @@
 #!/bin/sh
 # Runs the built program, $PROGRAM, on long daily histories, with cards that have plenty to sell.
 set -eu
+. "$(dirname "$0")/helpers.sh"
 
 # The history has $1 issues, and gained a reader every $2 days. Everyone opens every other issue.
 write_history() {
@@ -29,7 +30,7 @@ search() {
 
 expect_six_footers() {
   search Footer,14,25%,9999 --goal 50%
-  grep -qE '^Footer +6 +14\.00 +84\.00$' out || { echo "expected 6 Footers in: $(cat out)"; exit 1; }
+  expect_line '^Footer +6 +14\.00 +84\.00$'
 }
 
 # A short best mix comes quickly however much is for sale, and is the one that's found when --most

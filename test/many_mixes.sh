@@ -1,19 +1,9 @@
 #!/bin/sh
-# Runs the built program, $PROGRAM, on large rate cards.
+# Runs the built program, $PROGRAM, on rate cards that allow many mixes, up to the limit.
 set -eu
+. "$(dirname "$0")/helpers.sh"
 
-# There are 70 readers for every pair of how many issues were sent, from 1 to 52, and how many of
-# those were opened. That's 100,100 readers.
-awk 'BEGIN {
-  printf "reader"
-  for (issue = 1; issue <= 52; issue++) printf ",week %d", issue
-  print ""
-  for (sent = 1; sent <= 52; sent++) for (opened = 0; opened <= sent; opened++) {
-    marks = ""
-    for (age = 52; age >= 1; age--) marks = marks "," (age > sent ? "-" : age > opened ? "0" : "1")
-    for (copy = 0; copy < 70; copy++) print "r" (++id) marks
-  }
-}' > history.csv
+write_weekly_history 70  # 100,100 readers
 
 # Takes the seconds allowed, the exit code, the mix's rows, and then the options.
 expect_mix() {
