@@ -2,17 +2,16 @@
 part proofs/caution
 
 import ./forecast { Forecaster }
-import ./fraction { Fraction }
-import ./goal { Goal, Times, meets, reached }
+import ./fraction { Fraction, as_ratio }
+import ./goal { Goal, Times, is_enough, meets, more_is_enough, reached }
 import ./history { Habit, History }
 import ./model {
-  Group, all_ways_to_notice, expected_at_least, expected_backed, expected_readers, factorial,
-  is_exact, longest_record, ways_to_open, ways_to_see, ways_to_see_often, weight,
+  Group, all_ways_to_notice, expected_at_least, expected_backed, factorial, is_exact,
+  longest_record, tail_is_exact, ways_to_open, ways_to_see, ways_to_see_often, weight,
 }
 import ./packages { Offer }
 import ./percent { Percent, certain }
-import ./ratio { Ratio, tops_add_up }
-import ./spread { Spread }
+import ./ratio { Ratio }
 
 // Returns what the offer gets from those who have opened as many issues as the goal's frequency, if
 // that misses the goal. A share is still a share of the whole audience.
@@ -44,19 +43,8 @@ pub fn caution_for(goal: Goal, history: History, offer: Offer) -> Fraction? {
   if backed.is_below(needed) { backed } else { none }
 }
 
-pub spec fn is_enough(readers: Ratio, goal: Goal, audience: Int) -> Bool {
-  match goal.target {
-    :readers(count) => readers.top >= count * readers.bottom
-    :share(percent) => readers.top * certain.units >= percent.units * audience * readers.bottom
-  }
-}
-
 pub spec fn readers_who_opened(groups: [Group], issues: Int) -> Int {
   groups.filter(group => group.key.opened >= issues).sum(group => group.value)
-}
-
-pub spec fn as_ratio(fraction: Fraction) -> Ratio {
-  Ratio { top: fraction.numerator.value(), bottom: fraction.denominator.value() }
 }
 
 // Of the readers who are expected to see the offer at least this many times, returns the part that

@@ -1,5 +1,6 @@
 // Exact fractions of any size. The odds for a long package soon outgrow an Int.
 import big { Integer }
+import ./ratio { Ratio }
 
 pub data Fraction { numerator: Integer, denominator: Integer }
   where not numerator.negative and denominator.sign() > 0
@@ -9,6 +10,10 @@ pub fn Fraction.new(numerator: Int, denominator: Int = 1) -> Fraction {
   claim result.numerator.value() == numerator and result.denominator.value() == denominator
 
   Fraction { numerator: Integer.from_int(numerator), denominator: Integer.from_int(denominator) }
+}
+
+pub spec fn as_ratio(fraction: Fraction) -> Ratio {
+  Ratio { top: fraction.numerator.value(), bottom: fraction.denominator.value() }
 }
 
 pub spec fn Fraction.is_at_least(self, other: Fraction) -> Bool {

@@ -3,6 +3,7 @@ import big { Integer }
 import ./fraction { Fraction }
 import ./packages { Offer }
 import ./percent { Percent, certain, parse_percent }
+import ./ratio { Ratio }
 import ./spread { Spread, total }
 
 pub type Readers = Int where it >= 0
@@ -48,6 +49,18 @@ pub fn Goal.readers_needed(self, audience: Int) -> Fraction {
       denominator: Integer.from_int(certain.units),
     }
   }
+}
+
+pub spec fn is_enough(readers: Ratio, goal: Goal, audience: Int) -> Bool {
+  match goal.target {
+    :readers(count) => readers.top >= count * readers.bottom
+    :share(percent) => readers.top * certain.units >= percent.units * audience * readers.bottom
+  }
+}
+
+pub proof fn more_is_enough(fewer: Ratio, more: Ratio, goal: Goal, audience: Int) {
+  require fewer.is_at_most(more)
+  claim if is_enough(fewer, goal, audience) { is_enough(more, goal, audience) }
 }
 
 pub spec fn meets(offer: Offer, goal: Goal) -> Bool {

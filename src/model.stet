@@ -2,9 +2,10 @@
 // calls none of the code that works the forecast out.
 part proofs/model
 
+import ./goal { reached }
 import ./history { Habit, History }
 import ./percent { Percent, certain }
-import ./ratio { Ratio }
+import ./ratio { Ratio, tops_add_up }
 import ./spread { Spread, total }
 
 // A habit, and how many readers have it.

@@ -3,14 +3,13 @@
 part proofs/outlook
 
 import big { Integer }
-import ./caution { as_ratio, split_tail }
 import ./forecast { Forecaster, is_opens_of, nobody_opens_more }
-import ./fraction { Fraction }
+import ./fraction { Fraction, as_ratio }
 import ./goal { Times, reached }
 import ./history { History }
 import ./model {
   Group, all_ways_to_notice, all_ways_to_open, all_ways_to_see, expected_at_least, factorial,
-  longest_record, split_seeing,
+  longest_record, split_seeing, split_tail,
 }
 import ./percent { Percent, certain }
 import ./ratio { Ratio, tops_add_up }

@@ -2,11 +2,10 @@
 part proofs/search
 
 import ./card { Card, Mix }
-import ./caution { as_ratio, is_enough, more_is_enough, tail_is_exact }
-import ./fraction { Fraction }
-import ./goal { Goal, Times, meets, reached }
+import ./fraction { Fraction, as_ratio }
+import ./goal { Goal, Times, is_enough, meets, more_is_enough, reached }
 import ./history { History }
-import ./model { expected_at_least, is_exact, longest_record }
+import ./model { expected_at_least, is_exact, longest_record, tail_is_exact }
 import ./outlook { Outlook }
 import ./packages { Offer }
 import ./ratio { Ratio }

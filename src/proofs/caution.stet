@@ -1,80 +1,5 @@
 part of caution
 
-pub proof fn more_is_enough(fewer: Ratio, more: Ratio, goal: Goal, audience: Int) {
-  require fewer.is_at_most(more)
-  claim if is_enough(fewer, goal, audience) { is_enough(more, goal, audience) }
-}
-
-pub spec fn cases_of(group: Group, longest: Int, chances: [Percent], times: Int) -> Int {
-  weight(group, longest)
-    * ways_to_see(group.key.opened, group.key.sent - group.key.opened, chances, 0, times)
-}
-
-// A part of the audience may have shorter records than the whole, which only changes the scale.
-proof fn any_scale_will_do(
-  groups: [Group],
-  own: Int,
-  longest: Int,
-  chances: [Percent],
-  times: Int,
-) {
-  require own <= longest, every group in groups { group.key.sent <= own }
-  decreases groups.size
-  claim groups.sum(group => cases_of(group, longest, chances, times)) * factorial(own)
-    == groups.sum(group => cases_of(group, own, chances, times)) * factorial(longest)
-
-  if groups.last() is some(group) {
-    any_scale_will_do(groups[..groups.size - 1], own, longest, chances, times)
-    model.factorials_divide(group.key.sent, own)
-    model.factorials_divide(group.key.sent, longest)
-  }
-}
-
-pub proof fn split_tail(groups: [Group], longest: Int, chances: [Percent], times: Int) {
-  decreases groups.size
-  claim expected_at_least(groups, longest, chances, times).top
-    == if times > chances.size {
-      0
-    } else {
-      groups.sum(group => cases_of(group, longest, chances, times))
-        + expected_at_least(groups, longest, chances, times + 1).top
-    }
-
-  if groups.size > 0 {
-    split_tail(groups[..groups.size - 1], longest, chances, times)
-  }
-}
-
-pub proof fn tail_is_exact(
-  spread: Spread,
-  groups: [Group],
-  longest: Int,
-  chances: [Percent],
-  times: Int,
-) {
-  require times >= 0, longest >= longest_record(groups), is_exact(spread, groups, chances)
-  decreases chances.size + 1 - times
-
-  spec tail = Ratio { top: reached(spread, times), bottom: spread.scale.value() }
-  claim tail.is_equal_to(expected_at_least(groups, longest, chances, times))
-
-  split_tail(groups, longest, chances, times)
-  if times <= chances.size {
-    tail_is_exact(spread, groups, longest, chances, times + 1)
-    any_scale_will_do(groups, longest_record(groups), longest, chances, times)
-    prove spread.at(times).is_equal_to(expected_readers(groups, chances, times))
-    prove reached(spread, times) == spread.at(times).top + reached(spread, times + 1)
-    tops_add_up(
-      tail,
-      spread.at(times),
-      Ratio { top: reached(spread, times + 1), bottom: spread.scale.value() },
-      groups.sum(group => cases_of(group, longest, chances, times)),
-      expected_at_least(groups, longest, chances, times + 1).top,
-      factorial(longest) * all_ways_to_notice(chances.size),
-    )
-  }
-}
-
 // Unless an opened issue is reused, nobody sees the sponsor in more issues than they opened.
 proof fn draws_need_opens(opened: Int, ignored: Int, draws: Int, opens: Int) {
   require opens > opened, opened == 0 or draws <= opened + ignored
@@ -161,7 +86,7 @@ spec fn ways_to_open_in(opened: Int, ignored: Int, draws: Int, from: Int, to: In
   ways_to_open(opened, ignored, draws, from) + ways_to_open_in(opened, ignored, draws, from + 1, to)
 }
 
-proof fn split_opening(opened: Int, ignored: Int, draws: Int, from: Int, to: Int) {
+proof fn split_opening_in(opened: Int, ignored: Int, draws: Int, from: Int, to: Int) {
   require opened >= 0, ignored >= 0
   decreases to - from
 
@@ -178,7 +103,7 @@ proof fn split_opening(opened: Int, ignored: Int, draws: Int, from: Int, to: Int
         + ignored * ways_to_open_in(opened, ignored - 1, draws - 1, from, to)
     }
 
-  if from < to { split_opening(opened, ignored, draws, from + 1, to) }
+  if from < to { split_opening_in(opened, ignored, draws, from + 1, to) }
 }
 
 proof fn opening_is_at_most_certain(opened: Int, ignored: Int, draws: Int, from: Int, to: Int) {
@@ -186,7 +111,7 @@ proof fn opening_is_at_most_certain(opened: Int, ignored: Int, draws: Int, from:
   decreases draws
   claim ways_to_open_in(opened, ignored, draws, from, to) <= factorial(opened + ignored)
 
-  split_opening(opened, ignored, draws, from, to)
+  split_opening_in(opened, ignored, draws, from, to)
   if draws > opened + ignored > 0 {
     opening_is_at_most_certain(
       opened,
@@ -217,7 +142,7 @@ spec fn ways_to_see_in(habit: Habit, chances: [Percent], noticed: Int, from: Int
     + ways_to_see_in(habit, chances, noticed, from + 1, to)
 }
 
-proof fn split_seeing(habit: Habit, chances: [Percent], noticed: Int, from: Int, to: Int) {
+proof fn split_seeing_in(habit: Habit, chances: [Percent], noticed: Int, from: Int, to: Int) {
   decreases to - from
   claim ways_to_see_in(habit, chances, noticed, from, to)
     == if chances.last() is some(chance) {
@@ -233,7 +158,7 @@ proof fn split_seeing(habit: Habit, chances: [Percent], noticed: Int, from: Int,
       ways_to_open_in(habit.opened, habit.sent - habit.opened, noticed, from, to)
     }
 
-  if from < to { split_seeing(habit, chances, noticed, from + 1, to) }
+  if from < to { split_seeing_in(habit, chances, noticed, from + 1, to) }
 }
 
 proof fn seeing_is_at_most_certain(
@@ -247,7 +172,7 @@ proof fn seeing_is_at_most_certain(
   claim ways_to_see_in(habit, chances, noticed, from, to)
     <= factorial(habit.sent) * all_ways_to_notice(chances.size)
 
-  split_seeing(habit, chances, noticed, from, to)
+  split_seeing_in(habit, chances, noticed, from, to)
   if chances.size == 0 {
     opening_is_at_most_certain(habit.opened, habit.sent - habit.opened, noticed, from, to)
   } else {

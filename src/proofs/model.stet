@@ -138,7 +138,7 @@ pub proof fn factorials_divide(small: Int, large: Int) {
 }
 
 // The code works out apart how many placements are noticed, and how many of that many issues the
-// audience opens. The rest of this file shows that this comes to the same thing.
+// audience opens. From here to `expected_by_noticing` shows that this comes to the same thing.
 pub spec fn ways_to_notice(chances: [Percent], noticed: Int) -> Int {
   claim if noticed < 0 or noticed > chances.size { result == 0 }
 
@@ -258,6 +258,72 @@ pub proof fn expected_by_noticing(groups: [Group], chances: [Percent], times: In
     == ways_by_noticing(groups, longest_record(groups), chances, 0, times, chances.size + 1)
 
   noticing_comes_first(groups, longest_record(groups), chances, 0, times)
+}
+
+// A part of the audience may have shorter records than the whole, which only changes the scale.
+proof fn any_scale_will_do(
+  groups: [Group],
+  own: Int,
+  longest: Int,
+  chances: [Percent],
+  times: Int,
+) {
+  require own <= longest, every group in groups { group.key.sent <= own }
+  decreases groups.size
+  claim all_ways_to_see(groups, longest, chances, 0, times) * factorial(own)
+    == all_ways_to_see(groups, own, chances, 0, times) * factorial(longest)
+
+  if groups.last() is some(group) {
+    any_scale_will_do(groups[..groups.size - 1], own, longest, chances, times)
+    factorials_divide(group.key.sent, own)
+    factorials_divide(group.key.sent, longest)
+  }
+}
+
+pub proof fn split_tail(groups: [Group], longest: Int, chances: [Percent], times: Int) {
+  decreases groups.size
+  claim expected_at_least(groups, longest, chances, times).top
+    == if times > chances.size {
+      0
+    } else {
+      all_ways_to_see(groups, longest, chances, 0, times)
+        + expected_at_least(groups, longest, chances, times + 1).top
+    }
+
+  if groups.size > 0 {
+    split_tail(groups[..groups.size - 1], longest, chances, times)
+  }
+}
+
+// A spread that's exact at each frequency is exact at or above each, too.
+pub proof fn tail_is_exact(
+  spread: Spread,
+  groups: [Group],
+  longest: Int,
+  chances: [Percent],
+  times: Int,
+) {
+  require times >= 0, longest >= longest_record(groups), is_exact(spread, groups, chances)
+  decreases chances.size + 1 - times
+
+  spec tail = Ratio { top: reached(spread, times), bottom: spread.scale.value() }
+  claim tail.is_equal_to(expected_at_least(groups, longest, chances, times))
+
+  split_tail(groups, longest, chances, times)
+  if times <= chances.size {
+    tail_is_exact(spread, groups, longest, chances, times + 1)
+    any_scale_will_do(groups, longest_record(groups), longest, chances, times)
+    prove spread.at(times).is_equal_to(expected_readers(groups, chances, times))
+    prove reached(spread, times) == spread.at(times).top + reached(spread, times + 1)
+    tops_add_up(
+      tail,
+      spread.at(times),
+      Ratio { top: reached(spread, times + 1), bottom: spread.scale.value() },
+      all_ways_to_see(groups, longest, chances, 0, times),
+      expected_at_least(groups, longest, chances, times + 1).top,
+      factorial(longest) * all_ways_to_notice(chances.size),
+    )
+  }
 }
 
 proof fn order_of_groups_is_ignored(
