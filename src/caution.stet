@@ -3,7 +3,7 @@ part proofs/caution
 
 import ./forecast { Forecaster }
 import ./fraction { Fraction, as_ratio }
-import ./goal { Goal, Times, is_enough, meets, more_is_enough, reached }
+import ./goal { Goal, Times, is_enough, meets, more_is_enough }
 import ./history { Habit, History }
 import ./model {
   Group, all_ways_to_notice, expected_at_least, expected_backed, factorial, is_exact,

@@ -4,7 +4,6 @@ import ./fraction { Fraction }
 import ./packages { Offer }
 import ./percent { Percent, certain, parse_percent }
 import ./ratio { Ratio }
-import ./spread { Spread, total }
 
 pub type Readers = Int where it >= 0
 pub type Times = Int where it >= 1
@@ -51,6 +50,8 @@ pub fn Goal.readers_needed(self, audience: Int) -> Fraction {
   }
 }
 
+// This many readers, at the goal's frequency or above, meet it. Every claim about meeting a goal
+// comes down to this.
 pub spec fn is_enough(readers: Ratio, goal: Goal, audience: Int) -> Bool {
   match goal.target {
     :readers(count) => readers.top >= count * readers.bottom
@@ -64,19 +65,7 @@ pub proof fn more_is_enough(fewer: Ratio, more: Ratio, goal: Goal, audience: Int
 }
 
 pub spec fn meets(offer: Offer, goal: Goal) -> Bool {
-  spread = offer.exposures
-  match goal.target {
-    :readers(count) => reached(spread, goal.times) >= count * spread.scale.value()
-    :share(percent) =>
-      reached(spread, goal.times) * certain.units >= percent.units * total(spread.parts)
-  }
-}
-
-// The readers at this frequency or above, times the spread's scale.
-pub spec fn reached(spread: Spread, times: Int) -> Int {
-  require times >= 0
-
-  total(spread.parts[min(times, spread.parts.size)..])
+  is_enough(offer.exposures.at_or_above(goal.times), goal, offer.exposures.readers)
 }
 
 // Returns the position of the cheapest offer that meets the goal. Between offers at the same price,
@@ -134,10 +123,9 @@ pub fn Goal.find_cheapest(self, offers: [Offer]) -> Size? {
 pub spec fn wins_tie(offers: [Offer], winner: Int, rival: Int, times: Int) -> Bool {
   require 0 <= winner < offers.size, 0 <= rival < offers.size, times >= 0
 
-  ours = offers[winner].exposures
-  theirs = offers[rival].exposures
-  lead = reached(ours, times) * theirs.scale.value() - reached(theirs, times) * ours.scale.value()
-  if rival < winner { lead > 0 } else { lead >= 0 }
+  ours = offers[winner].exposures.at_or_above(times)
+  theirs = offers[rival].exposures.at_or_above(times)
+  if rival < winner { not ours.is_at_most(theirs) } else { theirs.is_at_most(ours) }
 }
 
 fn Goal.prefers(self, offer: Offer, rival: Offer) -> Bool {

@@ -2,11 +2,10 @@
 // calls none of the code that works the forecast out.
 part proofs/model
 
-import ./goal { reached }
 import ./history { Habit, History }
 import ./percent { Percent, certain }
 import ./ratio { Ratio, tops_add_up }
-import ./spread { Spread, total }
+import ./spread { Spread }
 
 // A habit, and how many readers have it.
 pub type Group = MapEntry<Habit, Int>

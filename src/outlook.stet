@@ -5,7 +5,7 @@ part proofs/outlook
 import big { Integer }
 import ./forecast { Forecaster, is_opens_of, nobody_opens_more }
 import ./fraction { Fraction, as_ratio }
-import ./goal { Times, reached }
+import ./goal { Times }
 import ./history { History }
 import ./model {
   Group, all_ways_to_notice, all_ways_to_open, all_ways_to_see, expected_at_least, factorial,

@@ -4,7 +4,7 @@ import ./fraction { Fraction }
 import ./history { History }
 import ./model { is_exact }
 import ./percent { Percent }
-import ./spread { Spread, total }
+import ./spread { Spread }
 
 pub type Money = Decimal(2)
 pub type Price = Money where it >= 0
@@ -38,13 +38,13 @@ pub fn forecast_offers(history: History, packages: [Package]) -> List<Offer> {
 
 // Returns the price of reaching a thousand different readers, or none if nobody is reached.
 pub fn Offer.price_per_thousand(self) -> Fraction? {
-  spec reached = total(@exposures.parts[min(1, @exposures.parts.size)..])
-  claim (result is none) == (reached == 0)
+  spec reached = @exposures.at_or_above(1)
+  claim (result is none) == (reached.top == 0)
 
   // At that rate, the readers who are reached cost the package's price. Its units are cents.
   claim if result is some(rate) {
-    rate.numerator.value() * reached * 100
-      == @package.price.units * 1000 * rate.denominator.value() * @exposures.scale.value()
+    rate.numerator.value() * reached.top * 100
+      == @package.price.units * 1000 * rate.denominator.value() * reached.bottom
   }
 
   reach = @exposures.at_least(1)

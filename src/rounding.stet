@@ -1,7 +1,7 @@
 // Rounds a spread for printing. Figures rounded one by one wouldn't add up, so only the "at least"
 // figures are rounded, always down, and each frequency gets the difference between two of them.
 import big { Integer }
-import ./spread { Spread, total, value_at }
+import ./spread { Spread, value_at }
 
 pub data Rounded { exactly: Int, at_least: Int }
 
@@ -49,7 +49,7 @@ pub spec fn denominator(spread: Spread) -> Int { spread.scale.value() * spread.r
 pub spec fn is_rounded_down(share: Int, spread: Spread, times: Int, whole: Int) -> Bool {
   0 <= times <= spread.parts.size
     and share * denominator(spread)
-      <= total(spread.parts[times..]) * whole
+      <= spread.at_or_above(times).top * whole
       < (share + 1) * denominator(spread)
 }
 

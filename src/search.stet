@@ -3,7 +3,7 @@ part proofs/search
 
 import ./card { Card, Mix }
 import ./fraction { Fraction, as_ratio }
-import ./goal { Goal, Times, is_enough, meets, more_is_enough, reached }
+import ./goal { Goal, Times, is_enough, meets, more_is_enough }
 import ./history { History }
 import ./model { expected_at_least, is_exact, longest_record, tail_is_exact }
 import ./outlook { Outlook }

@@ -2,7 +2,7 @@
 // once, twice and so on.
 import big { Integer }
 import parallel
-import ./fraction { Fraction, divide_exactly }
+import ./fraction { Fraction, as_ratio, divide_exactly }
 import ./ratio { Ratio }
 
 // `parts[f] / scale` readers are expected at frequency f.
@@ -29,6 +29,13 @@ pub spec fn value_at(parts: [Integer], frequency: Int) -> Int {
 // How many readers are expected at this frequency.
 pub spec fn Spread.at(self, frequency: Int) -> Ratio {
   Ratio { top: value_at(@parts, frequency), bottom: @scale.value() }
+}
+
+// How many readers are expected at this frequency or above.
+pub spec fn Spread.at_or_above(self, frequency: Int) -> Ratio {
+  require frequency >= 0
+
+  Ratio { top: total(@parts[min(frequency, @parts.size)..]), bottom: @scale.value() }
 }
 
 pub fn Spread.new(readers: Int, take parts: List<Integer>, take scale: Integer) -> Spread {
@@ -272,8 +279,7 @@ pub fn Spread.exactly(self, times: Size) -> Fraction {
 // `at_least(1)`.
 pub fn Spread.at_least(self, times: Int) -> Fraction {
   require times >= 0
-  claim result.numerator.value() == total(@parts[min(times, @parts.size)..])
-  claim result.denominator == @scale
+  claim as_ratio(result) == @at_or_above(times) and result.denominator == @scale
 
   // However many placements there are, no more readers are reached than exist.
   claim result.numerator.value() <= @readers * result.denominator.value()

@@ -70,7 +70,7 @@ proof fn enough_without_reuse(goal: Goal, offer: Offer, groups: [Group]) {
     tail_is_exact(offer.exposures, groups, longest_record(groups), chances, goal.times)
     everyone_is_backed(groups, chances, goal.times)
     more_is_enough(
-      Ratio { top: reached(offer.exposures, goal.times), bottom: offer.exposures.scale.value() },
+      offer.exposures.at_or_above(goal.times),
       expected_backed(groups, chances, goal.times),
       goal,
       offer.exposures.readers,

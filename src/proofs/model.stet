@@ -306,7 +306,7 @@ pub proof fn tail_is_exact(
   require times >= 0, longest >= longest_record(groups), is_exact(spread, groups, chances)
   decreases chances.size + 1 - times
 
-  spec tail = Ratio { top: reached(spread, times), bottom: spread.scale.value() }
+  spec tail = spread.at_or_above(times)
   claim tail.is_equal_to(expected_at_least(groups, longest, chances, times))
 
   split_tail(groups, longest, chances, times)
@@ -314,11 +314,11 @@ pub proof fn tail_is_exact(
     tail_is_exact(spread, groups, longest, chances, times + 1)
     any_scale_will_do(groups, longest_record(groups), longest, chances, times)
     prove spread.at(times).is_equal_to(expected_readers(groups, chances, times))
-    prove reached(spread, times) == spread.at(times).top + reached(spread, times + 1)
+    prove spread.at_or_above(times).top == spread.at(times).top + spread.at_or_above(times + 1).top
     tops_add_up(
       tail,
       spread.at(times),
-      Ratio { top: reached(spread, times + 1), bottom: spread.scale.value() },
+      spread.at_or_above(times + 1),
       all_ways_to_see(groups, longest, chances, 0, times),
       expected_at_least(groups, longest, chances, times + 1).top,
       factorial(longest) * all_ways_to_notice(chances.size),
@@ -435,9 +435,9 @@ proof fn reach_is_the_rest(a: Spread, b: Spread, a_unreached: Ratio, b_unreached
   require a.at(0).is_equal_to(a_unreached),
     b.at(0).is_equal_to(b_unreached),
     a_unreached.is_at_most(b_unreached)
-  claim total(a.parts[1..]) * b.scale.value() >= total(b.parts[1..]) * a.scale.value()
+  claim b.at_or_above(1).is_at_most(a.at_or_above(1))
 
   prove a.at(0).is_at_most(b.at(0))
-  prove total(a.parts[1..]) == a.readers * a.scale.value() - a.at(0).top
-  prove total(b.parts[1..]) == b.readers * b.scale.value() - b.at(0).top
+  prove a.at_or_above(1).top == a.readers * a.scale.value() - a.at(0).top
+  prove b.at_or_above(1).top == b.readers * b.scale.value() - b.at(0).top
 }

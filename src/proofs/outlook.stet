@@ -45,7 +45,7 @@ proof fn opening_often_is_exact(opens: Spread, groups: [Group], draws: Int, time
   require is_opens_of(opens, groups, longest_record(groups), draws)
   decreases draws + 1 - times
 
-  spec tail = Ratio { top: reached(opens, times), bottom: opens.scale.value() }
+  spec tail = opens.at_or_above(times)
   claim tail.is_equal_to(expected_often(groups, [], draws, times))
 
   if times <= draws {
@@ -53,11 +53,11 @@ proof fn opening_often_is_exact(opens: Spread, groups: [Group], draws: Int, time
     longest = longest_record(groups)
     prove all_ways_to_see(groups, longest, [], draws, times)
       == all_ways_to_open(groups, longest, draws, times)
-    prove reached(opens, times) == opens.at(times).top + reached(opens, times + 1)
+    prove opens.at_or_above(times).top == opens.at(times).top + opens.at_or_above(times + 1).top
     tops_add_up(
       tail,
       opens.at(times),
-      Ratio { top: reached(opens, times + 1), bottom: opens.scale.value() },
+      opens.at_or_above(times + 1),
       all_ways_to_open(groups, longest, draws, times),
       ways_often(groups, [], draws, times + 1),
       factorial(longest),

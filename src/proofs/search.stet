@@ -71,11 +71,7 @@ proof fn listing_meets_goal(offer: Offer, history: History, card: Card, goal: Go
   claim meets(offer, goal) == standing(history, card, goal, mix).meets_goal
 
   groups = history.groups.entry_list()
-  listed = Ratio {
-    top: reached(offer.exposures, goal.times),
-    bottom: offer.exposures.scale.value(),
-  }
-
+  listed = offer.exposures.at_or_above(goal.times)
   expected = standing(history, card, goal, mix).readers
   tail_is_exact(offer.exposures, groups, longest_record(groups), card.chances_of(mix), goal.times)
   more_is_enough(listed, expected, goal, history.audience)
