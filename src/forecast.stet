@@ -13,7 +13,7 @@ import ./model {
   Group, all_ways_to_notice, all_ways_to_open, factorial, is_exact, longest_record, ways_to_notice,
   ways_to_open,
 }
-import ./percent { Percent, certain }
+import ./percent { Percent, ReducedChance, certain, reduce }
 import ./ratio { Ratio, equality_passes_on, products_are_equal, tops_add_up }
 import ./spread { Spread, average_at, none_negative, part_after, part_without_draw, total }
 
@@ -87,12 +87,10 @@ fn odds_of_noticing(chances: [Percent]) -> Spread {
 
   var odds = Spread.unreached(1)
   for index, chance in chances {
-    common = chance.units.gcd(certain.units)
-    sees = chance.units / common
-    out_of = certain.units / common
+    reduced = reduce(chance)
     spec before = odds
-    odds = odds.after_placement(sees, out_of)
-    proof noticing_is_exact(before, odds, chances[..index + 1], sees, out_of, common)
+    odds = odds.after_placement(reduced.sees, reduced.out_of)
+    proof noticing_is_exact(before, odds, chances[..index + 1], reduced)
   }
 
   odds

@@ -11,7 +11,7 @@ import ./model {
   Group, all_ways_to_notice, all_ways_to_open, all_ways_to_see, expected_at_least, factorial,
   longest_record, split_seeing, split_tail,
 }
-import ./percent { Percent, certain }
+import ./percent { Percent, ReducedChance, certain, reduce }
 import ./ratio { Ratio, tops_add_up }
 import ./spread { Spread, factors_to_common_scale }
 
@@ -73,15 +73,16 @@ pub fn Outlook.after_placement(self, chance: Percent, room: Size) -> Outlook {
   claim result.groups == @groups and result.times == @times
   claim result.chances == @chances + [chance] and result.parts.size == room + 1
 
-  common = chance.units.gcd(certain.units)
-  sees = chance.units / common
-  out_of = certain.units / common
-  parts =
-    List.filled_by(room + 1, n => @parts[n].mul_int(out_of - sees).add(@parts[n + 1].mul_int(sees)))
-  proof placing_is_exact(self, parts, chance, sees, out_of, common)
+  reduced = reduce(chance)
+  misses = reduced.out_of - reduced.sees
+  parts = List.filled_by(
+    room + 1,
+    n => @parts[n].mul_int(misses).add(@parts[n + 1].mul_int(reduced.sees)),
+  )
+  proof placing_is_exact(self, parts, chance, reduced)
   Outlook {
     parts,
-    scale: @scale.mul_int(out_of),
+    scale: @scale.mul_int(reduced.out_of),
     groups: @groups,
     times: @times,
     chances: proof_only(@chances + [chance]),

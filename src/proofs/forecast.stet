@@ -248,19 +248,20 @@ proof fn noticing_is_exact(
   before: Spread,
   after: Spread,
   chances: [Percent],
-  sees: Int,
-  out_of: Int,
-  common: Int,
+  reduced: ReducedChance,
 ) {
-  require chances.size > 0, out_of * common == certain.units
+  spec sees = reduced.sees
+  spec out_of = reduced.out_of
+
+  require chances.size > 0, reduced.is_equal_to(chances[chances.size - 1])
   require before.parts.size == chances.size, after.parts.size == chances.size + 1
-  require sees * common == chances[chances.size - 1].units
   require after.scale.value() == before.scale.value() * out_of
   require every f in 0..=chances.size {
     after.parts[f].value() == part_after(before.parts, sees, out_of, f)
   }
 
   require are_odds_of(before, chances[..chances.size - 1])
+
   claim are_odds_of(after, chances)
 
   rest = chances[..chances.size - 1]
@@ -270,9 +271,10 @@ proof fn noticing_is_exact(
     prove after.at(f).top * all_ways_to_notice(rest.size)
       == before.scale.value()
         * (ways_to_notice(rest, f) * (out_of - sees) + ways_to_notice(rest, f - 1) * sees)
-    prove ways_to_notice(chances, f)
-      == common * (ways_to_notice(rest, f) * (out_of - sees) + ways_to_notice(rest, f - 1) * sees)
-    prove all_ways_to_notice(chances.size) == out_of * common * all_ways_to_notice(rest.size)
+    prove ways_to_notice(chances, f) * out_of
+      == certain.units
+        * (ways_to_notice(rest, f) * (out_of - sees) + ways_to_notice(rest, f - 1) * sees)
+    prove all_ways_to_notice(chances.size) == certain.units * all_ways_to_notice(rest.size)
   }
 }
 

@@ -129,12 +129,12 @@ proof fn placing_is_exact(
   before: Outlook,
   after: [Integer],
   chance: Percent,
-  sees: Int,
-  out_of: Int,
-  common: Int,
+  reduced: ReducedChance,
 ) {
-  require out_of > 0, out_of * common == certain.units, sees * common == chance.units
-  require after.size < before.parts.size
+  spec sees = reduced.sees
+  spec out_of = reduced.out_of
+
+  require reduced.is_equal_to(chance), after.size < before.parts.size
   require every n, part in after {
     part.value() == before.parts[n].value() * (out_of - sees) + before.parts[n + 1].value() * sees
   }
@@ -163,7 +163,7 @@ proof fn placing_is_exact(
     prove before.parts[n].value() * missed.bottom == missed.top * scale
     prove before.parts[n + 1].value() * missed.bottom == seen.top * scale
     prove part.value() * missed.bottom == scale * (missed.top * (out_of - sees) + seen.top * sees)
-    prove whole.top == common * (missed.top * (out_of - sees) + seen.top * sees)
-    prove whole.bottom == out_of * common * missed.bottom
+    prove whole.top * out_of == certain.units * (missed.top * (out_of - sees) + seen.top * sees)
+    prove whole.bottom == certain.units * missed.bottom
   }
 }
