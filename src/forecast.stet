@@ -23,21 +23,20 @@ pub type Forecaster {
   pub readonly opens: List<Spread>,
   pub readonly groups: ProofOnly<List<Group>>,
 }
-  claim @audience >= 0 and is_table_of(@opens, @audience)
+  claim @audience >= 0 and @audience == @groups.sum(group => group.value)
   claim are_opens_of(@opens, @groups, longest_record(@groups))
-
-pub spec fn is_table_of(opens: [Spread], readers: Int) -> Bool {
-  every draws, spread in opens { spread.readers == readers and spread.parts.size == draws + 1 }
-}
 
 pub spec fn are_opens_of(opens: [Spread], groups: [Group], longest: Int) -> Bool {
   every draws, spread in opens { is_opens_of(spread, groups, longest, draws) }
 }
 
+// The spread has just these groups' readers, by how many they open of this many issues.
 pub spec fn is_opens_of(spread: Spread, groups: [Group], longest: Int, draws: Int) -> Bool {
-  every f in 0..=draws {
-    spread.at(f).is_equal_to(expected_opening(groups, longest, draws, f))
-  }
+  spread.readers == groups.sum(group => group.value)
+    and spread.parts.size == draws + 1
+    and every f in 0..=draws {
+      spread.at(f).is_equal_to(expected_opening(groups, longest, draws, f))
+    }
 }
 
 pub spec fn expected_opening(groups: [Group], longest: Int, draws: Int, opens: Int) -> Ratio {
@@ -105,7 +104,7 @@ fn opens_without_reuse(groups: [Group], choices: Choices) -> List<Spread> {
   proved require are_within(groups, choices.most_items)
   claim result.size == choices.most_chosen + 1
   claim every draws, spread in result {
-    is_count_of(spread, sent_at_least(groups, draws), choices.most_items, draws)
+    is_opens_of(spread, sent_at_least(groups, draws), choices.most_items, draws)
   }
 
   most = choices.most_chosen
@@ -113,7 +112,7 @@ fn opens_without_reuse(groups: [Group], choices: Choices) -> List<Spread> {
   opens[most] = opens_of_all(groups.filter(group => group.key.sent >= most), most, choices)
   for draws in reverse 0..most {
     invariant opens.size == most + 1 and every n in draws..=most {
-      is_count_of(opens[n], sent_at_least(groups, n), choices.most_items, n)
+      is_opens_of(opens[n], sent_at_least(groups, n), choices.most_items, n)
     }
 
     var spread = opens[draws + 1].without_one_draw()
@@ -142,8 +141,8 @@ fn opens_without_reuse(groups: [Group], choices: Choices) -> List<Spread> {
 fn add_newer(edit opens: Spread, groups: [Group], issues: Int, draws: Size, choices: Choices) {
   spec longest = choices.most_items
   proved require draws <= choices.most_chosen and are_within(groups, longest)
-  proved require is_count_of(opens, sent_at_least(groups, issues), longest, draws)
-  claim is_count_of(opens, groups, longest, draws)
+  proved require is_opens_of(opens, sent_at_least(groups, issues), longest, draws)
+  claim is_opens_of(opens, groups, longest, draws)
 
   newer = groups.filter(group => group.key.sent < issues)
   if newer.is_empty() { return }
@@ -156,7 +155,7 @@ fn add_newer(edit opens: Spread, groups: [Group], issues: Int, draws: Size, choi
 // Spreads the groups' readers over how many they open of this many issues.
 fn opens_of_all(groups: [Group], draws: Size, choices: Choices) -> Spread {
   proved require draws <= choices.most_chosen and are_within(groups, choices.most_items)
-  claim is_count_of(result, groups, choices.most_items, draws)
+  claim is_opens_of(result, groups, choices.most_items, draws)
 
   if groups.is_empty() { return Spread.of_nobody(draws) }
 
@@ -183,7 +182,6 @@ fn opens_of_all(groups: [Group], draws: Size, choices: Choices) -> Spread {
 fn opens_of_cohort(groups: [Group], sent: Int, draws: Size, choices: Choices) -> Spread {
   proved require 0 < sent <= choices.most_items and draws <= choices.most_chosen
   proved require every group in groups { group.key.sent == sent and group.value > 0 }
-  claim result.readers == groups.sum(group => group.value) and result.parts.size == draws + 1
   claim is_opens_of(result, groups, choices.most_items, draws)
 
   scale = choices.ways(sent, draws % sent)

@@ -122,6 +122,7 @@ proof fn sets_are_exact(groups: [Group], sent: Int, longest: Int, draws: Int, op
 
 proof fn cohort_is_exact(opens: Spread, groups: [Group], sent: Int, longest: Int, draws: Int) {
   require 0 < sent <= longest, draws >= 0, every group in groups { group.key.sent == sent }
+  require opens.readers == groups.sum(group => group.value)
   require opens.parts.size == draws + 1, opens.scale.value() == choose(sent, draws % sent)
   require every f, part in opens.parts { part.value() == all_sets_to_open(groups, draws, f) }
   claim is_opens_of(opens, groups, longest, draws)
@@ -137,13 +138,6 @@ proof fn cohort_is_exact(opens: Spread, groups: [Group], sent: Int, longest: Int
 
 spec fn are_within(groups: [Group], longest: Int) -> Bool {
   every group in groups { 0 < group.key.sent <= longest and group.value > 0 }
-}
-
-// The spread has just these groups' readers, by how many they open of this many issues.
-spec fn is_count_of(opens: Spread, groups: [Group], longest: Int, draws: Int) -> Bool {
-  opens.readers == groups.sum(group => group.value)
-    and opens.parts.size == draws + 1
-    and is_opens_of(opens, groups, longest, draws)
 }
 
 spec fn sent_at_least(groups: [Group], issues: Int) -> List<Group> {
@@ -178,9 +172,9 @@ proof fn halves_hold_everyone(
 ) {
   require sum.readers == older.readers + newer.readers and sum.parts.size == draws + 1
   require every f in 0..=draws { sum.at(f).is_equal_to(older.at(f).plus(newer.at(f))) }
-  require is_count_of(older, sent_at_least(groups, issues), longest, draws)
-  require is_count_of(newer, sent_fewer_than(groups, issues), longest, draws)
-  claim is_count_of(sum, groups, longest, draws)
+  require is_opens_of(older, sent_at_least(groups, issues), longest, draws)
+  require is_opens_of(newer, sent_fewer_than(groups, issues), longest, draws)
+  claim is_opens_of(sum, groups, longest, draws)
 
   prove every f in 0..=draws {
     sum.at(f).is_equal_to(expected_opening(groups, longest, draws, f))
@@ -210,7 +204,8 @@ proof fn one_fewer_is_exact(
   draws: Int,
 ) {
   require draws >= 0, every group in groups { group.key.sent > draws }
-  require is_count_of(more, groups, longest, draws + 1)
+  require is_opens_of(more, groups, longest, draws + 1)
+  require fewer.readers == more.readers, fewer.parts.size == draws + 1
   require every f in 0..=draws {
     fewer.at(f).is_equal_to(Ratio {
       top: part_without_draw(more.parts, f),
@@ -298,7 +293,6 @@ proof fn average_so_far(
   times: Int,
 ) {
   require outcomes.size <= chances.size + 1, times >= 0
-  require every draws, outcome in outcomes { outcome.parts.size == draws + 1 }
   require are_opens_of(outcomes, groups, longest), are_odds_of(odds, chances)
   decreases outcomes.size
 
@@ -337,7 +331,6 @@ proof fn averaging_is_exact(
   chances: [Percent],
 ) {
   require outcomes.size == chances.size + 1, spread.parts.size == outcomes.size
-  require every draws, outcome in outcomes { outcome.parts.size == draws + 1 }
   require are_opens_of(outcomes, groups, longest_record(groups)), are_odds_of(odds, chances)
   require every f in 0..outcomes.size { spread.at(f).is_equal_to(average_at(outcomes, odds, f)) }
   claim is_exact(spread, groups, chances)

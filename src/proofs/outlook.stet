@@ -41,8 +41,7 @@ proof fn nothing_more_is_noticed(groups: [Group], chances: [Percent], times: Int
 }
 
 proof fn opening_often_is_exact(opens: Spread, groups: [Group], draws: Int, times: Int) {
-  require times >= 0, opens.parts.size == draws + 1
-  require is_opens_of(opens, groups, longest_record(groups), draws)
+  require times >= 0, is_opens_of(opens, groups, longest_record(groups), draws)
   decreases draws + 1 - times
 
   spec tail = opens.at_or_above(times)
