@@ -3,6 +3,9 @@
 // Noticing is independent of opening, so the two are worked out apart: how many of the placements a
 // reader would notice if they opened every issue, and how many they open of that many issues drawn
 // at random. The second depends only on the history, so all the packages share it.
+//
+// A reader who was sent fewer issues than are drawn has theirs reused. `add_readers_with_reuse`
+// brings such readers in, and `add_opens` has the rule that they're counted by.
 part proofs/forecast
 
 import big { Integer }
@@ -60,7 +63,10 @@ pub fn Forecaster.of_groups(groups: [Group], most_placements: Size) -> Forecaste
   longest = groups.map(group => group.key.sent).max() else 0
   choices = Choices(longest, most_placements)
   var opens = opens_without_reuse(groups, choices)
-  opens.parallel_each((draws, edit spread) => add_newer(edit spread, groups, draws, draws, choices))
+  opens.parallel_each((draws, edit spread) => {
+    add_readers_with_reuse(edit spread, groups, draws, choices)
+  })
+
   Forecaster { audience, opens, groups: proof_only(groups) }
 }
 
@@ -123,32 +129,50 @@ fn opens_without_reuse(groups: [Group], choices: Choices) -> List<Spread> {
       choices.most_items,
       draws,
     )
-    proof split_at_least(groups, draws)
-    add_newer(
-      edit spread,
-      groups.filter(group => group.key.sent >= draws),
-      draws + 1,
-      draws,
-      choices,
-    )
+    add_readers_with_just_enough(edit spread, groups, draws, choices)
     opens[draws] = spread
   }
 
   opens
 }
 
-// The spread has the groups that were sent at least this many `issues`, and this adds the others.
-fn add_newer(edit opens: Spread, groups: [Group], issues: Int, draws: Size, choices: Choices) {
+// The spread has the readers who were sent more issues than are drawn. This adds those who were
+// sent just that many, and so still need none reused.
+fn add_readers_with_just_enough(
+  edit opens: Spread,
+  groups: [Group],
+  draws: Size,
+  choices: Choices,
+) {
+  spec longest = choices.most_items
+  spec enough = sent_at_least(groups, draws)
+  proved require draws <= choices.most_chosen and are_within(groups, longest)
+  proved require is_opens_of(opens, sent_at_least(groups, draws + 1), longest, draws)
+  claim is_opens_of(opens, enough, longest, draws)
+
+  cohort = groups.filter(group => group.key.sent == draws)
+  proof split_at_least(groups, draws)
+  if cohort.is_empty() { return }
+  added = opens_of_all(cohort, draws, choices)
+  sum = opens.plus(added)
+  proof halves_hold_everyone(sum, opens, added, enough, draws + 1, longest, draws)
+  opens = sum
+}
+
+// The spread has the readers who were sent enough issues, and this adds the rest, by reusing
+// theirs. Their draws aren't distinct, so they're counted afresh for each number of draws, which is
+// why reuse makes a long forecast slow.
+fn add_readers_with_reuse(edit opens: Spread, groups: [Group], draws: Size, choices: Choices) {
   spec longest = choices.most_items
   proved require draws <= choices.most_chosen and are_within(groups, longest)
-  proved require is_opens_of(opens, sent_at_least(groups, issues), longest, draws)
+  proved require is_opens_of(opens, sent_at_least(groups, draws), longest, draws)
   claim is_opens_of(opens, groups, longest, draws)
 
-  newer = groups.filter(group => group.key.sent < issues)
-  if newer.is_empty() { return }
-  added = opens_of_all(newer, draws, choices)
+  too_new = groups.filter(group => group.key.sent < draws)
+  if too_new.is_empty() { return }
+  added = opens_of_all(too_new, draws, choices)
   sum = opens.plus(added)
-  proof halves_hold_everyone(sum, opens, added, groups, issues, longest, draws)
+  proof halves_hold_everyone(sum, opens, added, groups, draws, longest, draws)
   opens = sum
 }
 

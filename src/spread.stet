@@ -1,5 +1,7 @@
-// How some readers are expected to be spread over frequencies: how many see the sponsor no times,
-// once, twice and so on.
+// How some readers are expected to be spread over frequencies: how many do something no times,
+// once, twice and so on. In a report, that's seeing the sponsor. On the way there, the forecast
+// also counts how many of some drawn issues they open, and how many placements one reader would
+// notice.
 import big { Integer }
 import parallel
 import ./fraction { Fraction, as_ratio, divide_exactly }
@@ -45,7 +47,7 @@ pub fn Spread.new(readers: Int, take parts: List<Integer>, take scale: Integer) 
   Spread { readers, parts, scale }
 }
 
-// Readers who haven't seen the sponsor yet.
+// Readers who are all at frequency 0, as they are before any placement.
 pub fn Spread.unreached(readers: Int) -> Spread {
   require readers >= 0
   claim result.readers == readers and result.parts.size == 1

@@ -152,6 +152,8 @@ proof fn split_at_least(groups: [Group], issues: Int) {
   decreases groups.size
   claim sent_at_least(sent_at_least(groups, issues), issues + 1)
     == sent_at_least(groups, issues + 1)
+  claim sent_fewer_than(sent_at_least(groups, issues), issues + 1)
+    == groups.filter(group => group.key.sent == issues)
 
   if groups.size > 0 { split_at_least(groups[..groups.size - 1], issues) }
 }
