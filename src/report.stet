@@ -42,8 +42,8 @@ fn offer_section(history: History, offer: Offer, figures: Figures, up_to: Int?) 
   }
 
   last = min(up_to else size, size)
-  text += unicode.format_table([header] + rows[..last + 1], [:right; 5])
-  if last < size { text += remainder_line(last, rows[last + 1]) }
+  text += unicode.format_table([header] + rows[..last + 1].map(row => row.cells()), [:right; 5])
+  if last < size { text += remainder_line(last, rows[last + 1].at_least) }
 
   newcomers = history.sent_fewer_than(size)
   if newcomers > 0 {
@@ -53,39 +53,55 @@ fn offer_section(history: History, offer: Offer, figures: Figures, up_to: Int?) 
   text
 }
 
-// Keeps a table that ends at `last` times adding up to the audience. The "at least" figures of the
-// first row that's left out are the sums of all that are, so zeros there need no line.
-fn remainder_line(last: Int, next_row: [Text]) -> Text {
-  [_, _, _, readers, odds] = next_row else panic("a row has five cells")
-  if is_zero(readers) and is_zero(odds) { return "" }
-  "Readers who see it more than {count_times(last)}: {readers} ({odds})\n"
+// Keeps a table that ends at `last` times adding up to the audience.
+fn remainder_line(last: Int, remainder: Portion) -> Text {
+  if remainder.is_zero { return "" }
+  "Readers who see it more than {count_times(last)}: {remainder.readers} ({remainder.odds})\n"
 }
 
-fn is_zero(figure: Str) -> Bool { not figure.bytes.any(byte => byte is '1'..='9') }
+// The readers who see a package just this many times, and those who see it at least that often.
+data Row { times: Int, exactly: Portion, at_least: Portion }
 
-fn rounded_rows(exposures: Spread) -> List<List<Text>> {
+fn Row.cells(self) -> List<Text> {
+  ["{@times}", @exactly.readers, @exactly.odds, @at_least.readers, @at_least.odds]
+}
+
+// A part of the audience, as it's printed. `is_zero` is true if both figures are zero after any
+// rounding.
+data Portion { readers: Text, odds: Text, is_zero: Bool }
+
+// Takes hundredths of a reader, and hundredths of a percent.
+fn rounded_portion(readers: Int, odds: Int) -> Portion {
+  Portion {
+    readers: hundredths(readers),
+    odds: "{hundredths(odds)}%",
+    is_zero: readers == 0 and odds == 0,
+  }
+}
+
+fn exact_portion(readers: Fraction, audience: Int) -> Portion {
+  Portion {
+    readers: readers.text(),
+    odds: readers.divided_by(audience).text(),
+    is_zero: readers.numerator.is_zero(),
+  }
+}
+
+fn rounded_rows(exposures: Spread) -> List<Row> {
   readers = round_shares(exposures, exposures.readers * 100)
   odds = round_shares(exposures, 100 * 100)
-  List.filled_by(readers.size, times => [
-    "{times}",
-    hundredths(readers[times].exactly),
-    "{hundredths(odds[times].exactly)}%",
-    hundredths(readers[times].at_least),
-    "{hundredths(odds[times].at_least)}%",
-  ])
+  List.filled_by(readers.size, times => Row {
+    times,
+    exactly: rounded_portion(readers[times].exactly, odds[times].exactly),
+    at_least: rounded_portion(readers[times].at_least, odds[times].at_least),
+  })
 }
 
-fn exact_rows(exposures: Spread) -> List<List<Text>> {
-  List.filled_by(exposures.parts.size, times => {
-    exactly = exposures.exactly(times)
-    at_least = exposures.at_least(times)
-    [
-      "{times}",
-      exactly.text(),
-      exactly.divided_by(exposures.readers).text(),
-      at_least.text(),
-      at_least.divided_by(exposures.readers).text(),
-    ]
+fn exact_rows(exposures: Spread) -> List<Row> {
+  List.filled_by(exposures.parts.size, times => Row {
+    times,
+    exactly: exact_portion(exposures.exactly(times), exposures.readers),
+    at_least: exact_portion(exposures.at_least(times), exposures.readers),
   })
 }
 
