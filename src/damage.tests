@@ -1,8 +1,8 @@
 // No damage to a file makes the command panic.
 import server/scenarios { write_file }
 import ./command { four_slots, history_csv, packages_csv, run_on, six_issues, with_tool }
+import ./findings { Findings }
 import ./input
-import ./packages { forecast_offers }
 import ./report { Figures, report }
 
 // Changes one byte of a file, or cuts it off there.
@@ -19,7 +19,7 @@ test "a damaged file is refused or reported on, with no panic" (position: u16, n
   packages_text = if is_history { packages_csv } else { damaged(packages_csv, position, new_byte) }
   history = input.read_history(history_text) catch _ { return }
   packages = input.read_packages(packages_text, history.issues) catch _ { return }
-  expect report(history, forecast_offers(history, packages), each(Figures.all))
+  expect report(history, Findings.without_goal(history, packages), each(Figures.all))
     .starts_with("Audience: ")
 }
 

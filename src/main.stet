@@ -6,13 +6,13 @@ import big { Integer }
 import cli
 import io
 import system
-import ./card { Card, Mix, Most, max_mixes }
-import ./caution { caution_for }
+import ./card { Card, Most, max_mixes }
+import ./findings { BestMix, Findings }
 import ./goal { Goal, Target, Times }
 import ./history { History }
 import ./input { Mistake }
-import ./packages { Package, forecast_offers }
-import ./report { Figures, caution_lines, goal_section, mix_section, report }
+import ./packages { Package }
+import ./report { Figures, report }
 import ./search { best_mix }
 
 type UpTo = Integer where it.sign() > 0, "must be at least 1"
@@ -54,10 +54,20 @@ fn load<T: Owned>(file: cli.File, parse: fn(Str) -> T fails Mistake) -> T {
   }
 }
 
-data Chosen { card: Card, mix: Mix, package: Package }
+fn load_packages(options: Options, history: History) -> List<Package> {
+  file = options.packages else return []
+  load(file, text => input.read_packages(text, history.issues, options.card is not none))
+}
 
-fn choose_mix(file: cli.File, history: History, goal: Goal, most: Most?) -> Chosen {
-  card = Card(load(file, text => input.read_slots(text)), history.issues, most)
+// Searches the card, if there is one, and lists its best mix after the other packages.
+fn add_best_mix(
+  edit packages: List<Package>,
+  options: Options,
+  history: History,
+  goal: Goal,
+) -> BestMix? {
+  file = try options.card
+  card = Card(load(file, text => input.read_slots(text)), history.issues, options.most)
   if card.allows_more_than(max_mixes) {
     fail Failure.bad_input(
       "{file}: the card allows more than {max_mixes.with_commas()} mixes, so use --most to allow fewer placements"
@@ -67,47 +77,33 @@ fn choose_mix(file: cli.File, history: History, goal: Goal, most: Most?) -> Chos
   mix = best_mix(history, card, goal) else panic("a card has something available")
   package = card.package_for(mix)
     else fail Failure.bad_input("{file}: the best mix costs more than a package can")
-  Chosen { card, mix, package }
+  listed_at = packages.size
+  packages.push(package)
+  BestMix { card, mix, listed_at }
+}
+
+fn work_out(options: Options, history: History) -> Findings {
+  var packages = load_packages(options, history)
+  target = options.goal else return Findings.without_goal(history, packages)
+  goal = Goal { target, times: options.times else 1 }
+  mix = add_best_mix(edit packages, options, history, goal)
+  Findings.for_goal(history, packages, goal, mix)
+}
+
+fn write_report(options: Options, history: History, findings: Findings) {
+  figures: Figures = if options.exact { :exact } else { :rounded }
+  up_to = options.up_to?.to_int()  // One that's too large for an Int is past every table's end.
+  text = report(history, findings, figures, up_to)
+  io.with_stdout(print => print(text)) catch e {
+    fail Failure.write_failed("the output is incomplete: {e.text()}")
+  }
 }
 
 fn run(options: Options) -> u8 {
   history = load(options.history, text => input.read_history(text))
-  var packages = List<Package>()
-  if options.packages is some(file) {
-    packages =
-      load(file, text => input.read_packages(text, history.issues, options.card is not none))
-  }
-
-  wanted = options.goal.map(target => Goal { target, times: options.times else 1 })
-  var chosen: Chosen? = none
-  if options.card is some(file) and wanted is some(goal) {
-    best = choose_mix(file, history, goal, options.most)
-    packages.push(best.package)
-    chosen = best
-  }
-
-  offers = forecast_offers(history, packages)
-  figures: Figures = if options.exact { :exact } else { :rounded }
-  up_to = options.up_to?.to_int()  // One that's too large for an Int is past every table's end.
-  var text = report(history, offers, figures, up_to), exit_code: u8 = 0
-  if wanted is some(goal) {
-    if chosen is some(best) {
-      text += "\n{mix_section(best.card, best.mix, goal.is_met_by(offers[offers.size - 1]))}"
-    }
-
-    cheapest = goal.find_cheapest(offers)
-    text += "\n{goal_section(goal, offers, cheapest)}"
-    if cheapest is none { exit_code = 1 }
-    if cheapest is some(at) and caution_for(goal, history, offers[at]) is some(readers) {
-      text += caution_lines(goal, readers)
-    }
-  }
-
-  io.with_stdout(print => print(text)) catch e {
-    fail Failure.write_failed("the output is incomplete: {e.text()}")
-  }
-
-  exit_code
+  findings = work_out(options, history)
+  write_report(options, history, findings)
+  if findings.misses_goal() { 1 } else { 0 }
 }
 
 fn report_error(exit_code: u8, message: Str) -> u8 {

@@ -2,7 +2,8 @@
 import decimal
 import printf
 import unicode
-import ./card { Card, Slot, mix_name }
+import ./card { Slot, mix_name }
+import ./findings { BestMix, Findings, Verdict }
 import ./fraction { Fraction }
 import ./goal { Goal }
 import ./history { History }
@@ -13,11 +14,18 @@ import ./spread { Spread }
 // How the table of each package's frequencies is written.
 pub type Figures = rounded | exact
 
-// No package's table goes past the row for `up_to` times.
-pub fn report(history: History, offers: [Offer], figures: Figures, up_to: Int? = none) -> Text {
+// Returns all that's printed. No package's table goes past the row for `up_to` times.
+pub fn report(history: History, findings: Findings, figures: Figures, up_to: Int? = none) -> Text {
+  offers = findings.offers
   var sections: List<Text> = [audience_section(history)]
   for offer in offers { sections.push(offer_section(history, offer, figures, up_to)) }
   sections.push(comparison(offers))
+  if findings.verdict is some(verdict) {
+    if verdict.best_mix is some(best) { sections.push(mix_section(best, verdict.goal, offers)) }
+    sections.push(goal_section(verdict.goal, offers))
+    sections.push(recommendation(verdict, offers))
+  }
+
   sections.join("\n")
 }
 
@@ -121,15 +129,15 @@ fn comparison_row(offer: Offer) -> List<Text> {
   ]
 }
 
-pub fn mix_section(card: Card, mix: [Size], meets_goal: Bool) -> Text {
-  why = if meets_goal {
+fn mix_section(best: BestMix, goal: Goal, offers: [Offer]) -> Text {
+  why = if goal.is_met_by(offers[best.listed_at]) {
     "the cheapest that meets the goal"
   } else {
     "the closest, since no mix meets the goal"
   }
 
   header: List<Text> = ["Slot", "Placements", "Each", "Cost"]
-  rows = mix.chunks_by(at => at).map(run => slot_row(card.slots[run[0]], run.size))
+  rows = best.mix.chunks_by(at => at).map(run => slot_row(best.card.slots[run[0]], run.size))
   "{mix_name}: {why}\n" + unicode.format_table([header] + rows, [:left, :right, :right, :right])
 }
 
@@ -142,8 +150,7 @@ fn slot_row(slot: Slot, placements: Size) -> List<Text> {
   ]
 }
 
-// `cheapest` is the position of the offer that was chosen.
-pub fn goal_section(goal: Goal, offers: [Offer], cheapest: Size?) -> Text {
+fn goal_section(goal: Goal, offers: [Offer]) -> Text {
   who = match goal.target {
     :readers(count) => count_readers(count)
     :share(_) => "{goal.target} of the audience"
@@ -151,15 +158,8 @@ pub fn goal_section(goal: Goal, offers: [Offer], cheapest: Size?) -> Text {
 
   header: List<Text> = ["Package", "Price", "Readers", "Meets the goal"]
   rows = offers.map(offer => goal_row(goal, offer))
-  verdict = if cheapest is some(at) {
-    "Cheapest package that meets the goal: {name_of(offers[at])}, for {price_of(offers[at])}"
-  } else {
-    "No package meets the goal."
-  }
-
   "Goal: seen at least {count_times(goal.times)} by {who}, on average\n"
     + unicode.format_table([header] + rows, [:left, :right, :right])
-    + "\n{verdict}\n"
 }
 
 fn goal_row(goal: Goal, offer: Offer) -> List<Text> {
@@ -171,7 +171,15 @@ fn goal_row(goal: Goal, offer: Offer) -> List<Text> {
   ]
 }
 
-pub fn caution_lines(goal: Goal, readers: Fraction) -> Text {
+fn recommendation(verdict: Verdict, offers: [Offer]) -> Text {
+  at = verdict.cheapest else return "No package meets the goal.\n"
+  offer = offers[at]
+  var text = "Cheapest package that meets the goal: {name_of(offer)}, for {price_of(offer)}\n"
+  if verdict.caution is some(readers) { text += caution_lines(verdict.goal, readers) }
+  text
+}
+
+fn caution_lines(goal: Goal, readers: Fraction) -> Text {
   figure = readers.to_two_places(:down)
   "Caution: it meets the goal only because issues were reused.\n"
     + "Counting only readers who have opened at least {goal.times} issues, it gets {figure}.\n"
