@@ -2,10 +2,13 @@ import server/scenarios { CommandResult, run_command, write_file }
 import ./command { refusal, run_on, six_issues, with_tool }
 import ./history { Habit }
 
-fn history_mistake(text: Str) -> Text {
-  _ = read_history(text) catch e { return "{e.line else 0}: {e.message}" }
+// Returns the line and the message, with 0 for a mistake that's on no one line.
+fn mistake_in<T>(read_file: fn() -> T fails Mistake) -> Text {
+  _ = read_file() catch e { return "{e.line else 0}: {e.message}" }
   "accepted"
 }
+
+fn history_mistake(text: Str) -> Text { mistake_in(() => read_history(text)) }
 
 test "a history is read as a spreadsheet writes it" {
   history =
@@ -80,11 +83,7 @@ test "a blank is never taken for an ignored issue" {
 }
 
 fn package_mistake(rows: Str) -> Text {
-  _ = read_packages("package,price,placements\n{rows}", 4) catch e {
-    return "{e.line else 0}: {e.message}"
-  }
-
-  "accepted"
+  mistake_in(() => read_packages("package,price,placements\n{rows}", 4))
 }
 
 test "packages are read, with their repeated placements written out" {
@@ -139,11 +138,7 @@ test "any valid history is accepted, and each row is in its group" (records: Lis
 }
 
 fn card_mistake(rows: Str) -> Text {
-  _ = read_slots("slot,price,chance,available\n{rows}") catch e {
-    return "{e.line else 0}: {e.message}"
-  }
-
-  "accepted"
+  mistake_in(() => read_slots("slot,price,chance,available\n{rows}"))
 }
 
 test "a card is read as a spreadsheet writes it, with its sold-out slots" {
