@@ -1,0 +1,108 @@
+// Reads the history of which issues each reader opened.
+part of input
+
+// The file has a row for each reader and a column for each issue.
+pub fn read_history(text: Str) -> History {
+  claim if succeeds { result.audience > 0 }
+  claim if succeeds { is_tally_of(result, rows_of(text)) }
+  claim if succeeds { has_ids_of(result, rows_of(text)) }
+
+  // A header is never counted as a reader.
+  claim if succeeds {
+    every id in result.ids.keys() { not is_like_header(id) }
+  }
+
+  var reader = csv.reader(text, ',')
+  issues = read_issue_names(edit reader)
+  var history = History(issues.size)
+  spec var done = List<List<List<u8>>>()
+  while (next_row(edit reader) catch e { fail explain_bad_csv(text, e) }) {
+    invariant done + rows_left(reader) == rows_of(text)
+    invariant is_tally_of(history, done)
+    invariant has_ids_of(history, done)
+
+    id = unicode.trim(reader.row[0])
+    if starts_header(id) { fail mistake(reader, repeated_header) }
+    check_width(reader, issues.size + 1)
+    if id.is_empty() { fail mistake(reader, "the reader has no id") }
+    marks = read_marks(reader, issues)
+    if not history.add_reader(id, marks) { fail mistake(reader, "reader '{id}' is listed twice") }
+    spec done = done + [cells(reader)]
+  }
+
+  if history.audience <= 0 {
+    fail Mistake { line: none, message: "no reader has been sent an issue" }
+  }
+
+  history
+}
+
+const repeated_header = "the header is repeated"
+
+// The second of two joined exports may still have its byte-order mark.
+fn starts_header(id: Str) -> Bool {
+  claim if is_like_header(id) { result }
+
+  unicode.trim(id.trim_prefix("\u{feff}")).equals_no_case_ascii("reader")
+}
+
+// A byte-order mark before a quote isn't valid CSV, so such a header never gets as far as a row.
+fn explain_bad_csv(text: Str, take bad: Mistake) -> Mistake {
+  if bad.line is some(line)
+      and text.split('\n').get(line - 1)?.strip_prefix("\u{feff}\"") is some(quoted)
+      and starts_header(quoted.cut('"').0) {
+    return Mistake { line, message: repeated_header }
+  }
+
+  bad
+}
+
+fn read_issue_names(edit reader: csv.Reader) -> List<Text> {
+  proved require is_plain_csv(reader)
+  claim is_plain_csv(reader)
+  claim if succeeds { rows_left(old reader) == [cells(reader)] + rows_left(reader) }
+
+  var names = read_header(edit reader)
+  if names.size < 2 or not names[0].equals_no_case_ascii("reader") {
+    fail mistake(reader, "the header should be 'reader' and then the issues, with commas between")
+  }
+
+  _ = names.remove(0)
+  var seen = Set<Text>()
+  for name in names {
+    if name.is_empty() { fail mistake(reader, "an issue has no name") }
+    if not seen.add(name) { fail mistake(reader, "issue '{name}' is listed twice") }
+  }
+
+  names
+}
+
+fn read_marks(reader: csv.Reader, issues: [Text]) -> List<Mark> {
+  proved require reader.row.size == issues.size + 1
+  claim if succeeds { result.size == issues.size }
+  claim if succeeds {
+    result.count(mark => mark == :opened) == count_marked(cells(reader), "1")
+  }
+
+  claim if succeeds {
+    result.count(mark => mark == :ignored) == count_marked(cells(reader), "0")
+  }
+
+  List.filled_by(issues.size, index => {
+    cell = reader.row[index + 1]
+    parse_mark(cell) else fail mistake(
+      reader,
+      "issue '{issues[index]}' has '{cell}': write 1 (opened), 0 (not opened) or - (not sent)",
+    )
+  })
+}
+
+// A blank is refused, since exports use it both for "not opened" and for "not yet subscribed".
+fn parse_mark(cell: Str) -> Mark? {
+  claim (result == :opened) == (cell.trim() == "1")
+  claim (result == :ignored) == (cell.trim() == "0")
+  claim (result == :not_sent) == (cell.trim() == "-")
+
+  symbol = cell.trim()
+  Mark.all.first_where(mark => mark.symbol == symbol)
+}
