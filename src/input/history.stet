@@ -16,14 +16,13 @@ pub fn read_history(text: Str) -> History {
   issues = read_issue_names(edit reader)
   var history = History(issues.size)
   spec var done = List<List<List<u8>>>()
-  while (next_row(edit reader) catch e { fail explain_bad_csv(text, e) }) {
+  while next_reader_row(edit reader, text) {
     invariant done + rows_left(reader) == rows_of(text)
     invariant is_tally_of(history, done)
     invariant has_ids_of(history, done)
 
-    id = unicode.trim(reader.row[0])
-    if starts_header(id) { fail mistake(reader, repeated_header) }
     check_width(reader, issues.size + 1)
+    id = unicode.trim(reader.row[0])
     if id.is_empty() { fail mistake(reader, "the reader has no id") }
     marks = read_marks(reader, issues)
     if not history.add_reader(id, marks) { fail mistake(reader, "reader '{id}' is listed twice") }
@@ -37,33 +36,13 @@ pub fn read_history(text: Str) -> History {
   history
 }
 
-const repeated_header = "the header is repeated"
-
-// The second of two joined exports may still have its byte-order mark.
-fn starts_header(id: Str) -> Bool {
-  claim if is_like_header(id) { result }
-
-  unicode.trim(id.trim_prefix("\u{feff}")).equals_no_case_ascii("reader")
-}
-
-// A byte-order mark before a quote isn't valid CSV, so such a header never gets as far as a row.
-fn explain_bad_csv(text: Str, take bad: Mistake) -> Mistake {
-  if bad.line is some(line)
-      and text.split('\n').get(line - 1)?.strip_prefix("\u{feff}\"") is some(quoted)
-      and starts_header(quoted.cut('"').0) {
-    return Mistake { line, message: repeated_header }
-  }
-
-  bad
-}
-
 fn read_issue_names(edit reader: csv.Reader) -> List<Text> {
   proved require is_plain_csv(reader)
   claim is_plain_csv(reader)
   claim if succeeds { rows_left(old reader) == [cells(reader)] + rows_left(reader) }
 
   var names = read_header(edit reader)
-  if names.size < 2 or not names[0].equals_no_case_ascii("reader") {
+  if names.size < 2 or not is_header_word(names[0]) {
     fail mistake(reader, "the header should be 'reader' and then the issues, with commas between")
   }
 
@@ -75,6 +54,44 @@ fn read_issue_names(edit reader: csv.Reader) -> List<Text> {
   }
 
   names
+}
+
+fn is_header_word(cell: Str) -> Bool { unicode.trim(cell).equals_no_case_ascii("reader") }
+
+// Moves on as `next_row` does, but refuses a second header, as when two exports were joined.
+fn next_reader_row(edit reader: csv.Reader, text: Str) -> Bool {
+  proved require is_plain_csv(reader)
+  claim is_plain_csv(reader)
+  claim if succeeds and result { rows_left(old reader) == [cells(reader)] + rows_left(reader) }
+  claim if succeeds and not result { rows_left(old reader) == [] }
+  claim if succeeds and result { not is_like_header(unicode.trim(reader.row[0])) }
+
+  has_row = next_row(edit reader) catch bad {
+    // A byte-order mark before a quote isn't valid CSV, so such a header never becomes a row.
+    if bad.line is some(line) and quoted_after_bom(text, line) is some(cell) {
+      refuse_header(cell, line)
+    }
+
+    fail bad
+  }
+
+  if has_row { refuse_header(unicode.trim(reader.row[0]), reader.line) }
+  has_row
+}
+
+// The second export may still have its byte-order mark.
+fn refuse_header(first_cell: Str, line: Int) {
+  claim if is_like_header(first_cell) { fails }
+
+  if is_header_word(first_cell.trim_prefix("\u{feff}")) {
+    fail Mistake { line, message: "the header is repeated" }
+  }
+}
+
+// Returns what's in the quotes, if the line starts with a byte-order mark and a quote.
+fn quoted_after_bom(text: Str, line: Int) -> Str? {
+  rest = try text.split('\n').get(line - 1)?.strip_prefix("\u{feff}\"")
+  rest.cut('"').0
 }
 
 fn read_marks(reader: csv.Reader, issues: [Text]) -> List<Mark> {
