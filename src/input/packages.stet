@@ -13,28 +13,18 @@ pub fn read_packages(text: Str, issues: Size, has_card: Bool = false) -> List<Pa
       and every i, package in result { is_row_of_package(package, named_rows_of(text)[i]) }
   }
 
-  var reader = csv.reader(text, ',')
-  header = read_header(edit reader)
-  if header.map(name => name.lower_ascii()) != ["package", "price", "placements"] {
-    fail mistake(reader, "the header should be 'package,price,placements'")
-  }
+  var rows = NamedRows(text, ["package", "price", "placements"]), packages = List<Package>()
+  while rows.next_name() is some(name) {
+    invariant rows.is_in_step() and packages.size == rows.done.size
+    invariant every i, package in packages { is_row_of_package(package, rows.done[i]) }
 
-  var packages = List<Package>(), names = Set<Text>()
-  spec var done = List<List<List<u8>>>()
-  while next_named_row(edit reader) {
-    invariant is_plain_csv(reader) and done + named_rows_left(reader) == named_rows_of(text)
-    invariant packages.size == done.size
-      and every i, package in packages { is_row_of_package(package, done[i]) }
-
-    check_width(reader, header.size)
-    name = read_name(reader, "package", edit names)
+    reader = rows.reader
     if has_card and key_of(name) == key_of(mix_name) {
       fail mistake(reader, "package '{name}' needs another name, since the card's mix has that one")
     }
 
     price = read_price(reader)
     packages.push(Package { name, price, chances: read_chances(reader, issues) })
-    spec done = done + [cells(reader)]
   }
 
   if packages.is_empty() {
