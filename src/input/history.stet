@@ -56,7 +56,9 @@ fn read_issue_names(edit reader: csv.Reader) -> List<Text> {
   names
 }
 
-fn is_header_word(cell: Str) -> Bool { unicode.trim(cell).equals_no_case_ascii("reader") }
+const bom = "\u{feff}"
+
+fn is_header_word(word: Str) -> Bool { word.equals_no_case_ascii("reader") }
 
 // Moves on as `next_row` does, but refuses a second header, as when two exports were joined.
 fn next_reader_row(edit reader: csv.Reader, text: Str) -> Bool {
@@ -68,7 +70,7 @@ fn next_reader_row(edit reader: csv.Reader, text: Str) -> Bool {
 
   has_row = next_row(edit reader) catch bad {
     // A byte-order mark before a quote isn't valid CSV, so such a header never becomes a row.
-    if bad.line is some(line) and quoted_after_bom(text, line) is some(cell) {
+    if bad.line is some(line) and unquoted_first_cell(text, line) is some(cell) {
       refuse_header(cell, line)
     }
 
@@ -79,19 +81,19 @@ fn next_reader_row(edit reader: csv.Reader, text: Str) -> Bool {
   has_row
 }
 
-// The second export may still have its byte-order mark.
+// The second export may still have its byte-order mark. This runs for every row, so it trims the
+// cell again only after one.
 fn refuse_header(first_cell: Str, line: Int) {
   claim if is_like_header(first_cell) { fails }
 
-  if is_header_word(first_cell.trim_prefix("\u{feff}")) {
-    fail Mistake { line, message: "the header is repeated" }
-  }
+  word = if first_cell.strip_prefix(bom) is some(rest) { unicode.trim(rest) } else { first_cell }
+  if is_header_word(word) { fail Mistake { line, message: "the header is repeated" } }
 }
 
-// Returns what's in the quotes, if the line starts with a byte-order mark and a quote.
-fn quoted_after_bom(text: Str, line: Int) -> Str? {
-  rest = try text.split('\n').get(line - 1)?.strip_prefix("\u{feff}\"")
-  rest.cut('"').0
+// If the line starts with a byte-order mark and a quote, returns one mark and what's in the quotes.
+fn unquoted_first_cell(text: Str, line: Int) -> Text? {
+  rest = try text.split('\n').get(line - 1)?.strip_prefix("{bom}\"")
+  "{bom}{rest.cut('"').0.trim_prefix(bom)}"
 }
 
 fn read_marks(reader: csv.Reader, issues: [Text]) -> List<Mark> {
@@ -120,6 +122,7 @@ fn parse_mark(cell: Str) -> Mark? {
   claim (result == :ignored) == (cell.trim() == "0")
   claim (result == :not_sent) == (cell.trim() == "-")
 
-  symbol = cell.trim()
+  // This runs for every cell, and nearly all are one character, with nothing to trim.
+  symbol = if cell.size == 1 { cell } else { cell.trim() }
   Mark.all.first_where(mark => mark.symbol == symbol)
 }
