@@ -117,6 +117,7 @@ fn opens_without_reuse(groups: [Group], choices: Choices) -> List<Spread> {
   var opens = List.filled(most + 1, Spread.of_nobody(0))
   opens[most] = opens_of_all(groups.filter(group => group.key.sent >= most), most, choices)
   for draws in reverse 0..most {
+    // The spreads for more draws are done, and have only readers who need no issue reused.
     invariant opens.size == most + 1 and every n in draws..=most {
       is_opens_of(opens[n], sent_at_least(groups, n), choices.most_items, n)
     }

@@ -12,7 +12,7 @@ import ./model {
   longest_record, split_seeing, split_tail,
 }
 import ./percent { Percent, ReducedChance, certain, reduce }
-import ./ratio { Ratio, tops_add_up }
+import ./ratio { Ratio }
 import ./spread { Spread, factors_to_common_scale }
 
 // `parts[n] / scale` readers would see the sponsor often enough, if there were n more placements
@@ -36,6 +36,8 @@ pub fn Outlook.new(history: History, times: Times, room: Size) -> Outlook {
   var parts = List<Integer>(), scale = Integer.from_int(1)
   for draws, opens in forecaster.opens {
     invariant parts.size == draws and scale.value() > 0
+
+    // The parts so far stay right as their common scale grows.
     invariant are_parts_of(parts, scale.value(), groups, [], times)
 
     often = opens.at_least(times)

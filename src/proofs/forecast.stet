@@ -221,6 +221,8 @@ proof fn one_fewer_is_exact(
     fewer.at(f).is_equal_to(expected_opening(groups, longest, draws, f))
   } by {
     model.all_leave_out_one(groups, longest, draws, f)
+
+    // Those at f either opened f before, or opened one more and had it left out.
     prove more.at(f).is_equal_to(expected_opening(groups, longest, draws + 1, f))
     prove more.at(f + 1).is_equal_to(expected_opening(groups, longest, draws + 1, f + 1))
     equality_passes_on(
@@ -268,10 +270,11 @@ proof fn noticing_is_exact(
     prove after.at(f).top * all_ways_to_notice(rest.size)
       == before.scale.value()
         * (ways_to_notice(rest, f) * (out_of - sees) + ways_to_notice(rest, f - 1) * sees)
+
+    // The model has the same sum, in the units of a whole chance.
     prove ways_to_notice(chances, f) * out_of
       == certain.units
         * (ways_to_notice(rest, f) * (out_of - sees) + ways_to_notice(rest, f - 1) * sees)
-    prove all_ways_to_notice(chances.size) == certain.units * all_ways_to_notice(rest.size)
   }
 }
 

@@ -341,8 +341,8 @@ proof fn order_of_groups_is_ignored(
   longest = longest_record(a_groups)
   prove longest_record(b_groups) == longest
 
-  // Each frequency is a sum over the groups, which is the same in any order.
   prove every times in 0..=chances.size { a.at(times).is_equal_to(b.at(times)) } by {
+    // Each frequency is a sum over the groups, which is the same in any order.
     permutation_sum(
       a_groups,
       b_groups,

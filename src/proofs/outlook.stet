@@ -53,14 +53,6 @@ proof fn opening_often_is_exact(opens: Spread, groups: [Group], draws: Int, time
     prove all_ways_to_see(groups, longest, [], draws, times)
       == all_ways_to_open(groups, longest, draws, times)
     prove opens.at_or_above(times).top == opens.at(times).top + opens.at_or_above(times + 1).top
-    tops_add_up(
-      tail,
-      opens.at(times),
-      opens.at_or_above(times + 1),
-      all_ways_to_open(groups, longest, draws, times),
-      ways_often(groups, [], draws, times + 1),
-      factorial(longest),
-    )
   }
 }
 
@@ -159,9 +151,15 @@ proof fn placing_is_exact(
     missed = expected_often(groups, chances, n, times)
     seen = expected_often(groups, chances, n + 1, times)
     whole = expected_often(groups, chances + [chance], n, times)
+
+    // The part is right if the placement is missed, and the next one is if it's noticed.
     prove before.parts[n].value() * missed.bottom == missed.top * scale
     prove before.parts[n + 1].value() * missed.bottom == seen.top * scale
+
+    // The code weighs the two by the reduced chance.
     prove part.value() * missed.bottom == scale * (missed.top * (out_of - sees) + seen.top * sees)
+
+    // The model weighs them alike, in the units of a whole chance.
     prove whole.top * out_of == certain.units * (missed.top * (out_of - sees) + seen.top * sees)
     prove whole.bottom == certain.units * missed.bottom
   }
