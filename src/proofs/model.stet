@@ -138,7 +138,7 @@ pub proof fn factorials_divide(small: Int, large: Int) {
 }
 
 // The code works out apart how many placements are noticed, and how many of that many issues the
-// audience opens. From here to `expected_by_noticing` shows that this comes to the same thing.
+// audience opens. The lemmas down to `expected_by_noticing` show that this comes to the same thing.
 pub spec fn ways_to_notice(chances: [Percent], noticed: Int) -> Int {
   claim if noticed < 0 or noticed > chances.size { result == 0 }
 
